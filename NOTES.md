@@ -1,0 +1,18 @@
+# Notes
+
+## Open questions
+1. **What unit and sign does a rate have?** SPEC.md adds "the rate times the elapsed days" and then rounds, so a rate is per day and finer than a micrometre. It's taken to be whole nanometres a day, and negative where the ground sinks.
+2. **What is rounded?** The whole sum is, once. Rounding just the movement would differ on a tie: 10 µm that sinks by 0.5 µm is 10 µm here, and would be 9 µm.
+3. **May an observation be earlier than a benchmark's epoch?** SPEC.md only speaks of carrying forward. Old observations do get adjusted again, so the height is carried back by the same formula, with negative days.
+4. **How is the uncertainty carried?** SPEC.md doesn't say. The errors of the height and the rate are taken to be independent, and the result is rounded up.
+5. **Does a retry count as fetching twice?** It's taken to, so the package never retries, and one failed fetch fails the request.
+6. **What are the register's protocol and rate?** The register is invented, so they are too. README.md gives them.
+
+## Rules that must always hold
+1. I never get heights from two datum realizations in one answer. The refusal tells me which benchmarks conflict.
+2. My carried height is the published height plus the rate times the elapsed days, exact to the micrometre, with a half rounded away from zero.
+3. Each height that I get is for the benchmark that I asked for, and none is left out.
+4. An uncertainty is never smaller than the record implies.
+5. A register record that I parse and write back is the same text.
+6. No benchmark is fetched twice in one of my requests.
+7. My program stays within the register's request rate, however many of its tasks are asking.
