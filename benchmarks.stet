@@ -2,7 +2,11 @@
 
 pub module
 
+must only panic explicitly
+
+import time { Date }
 import ./carry
+import ./datum
 import ./record
 
 pub type Name = record.Name
@@ -14,3 +18,27 @@ pub type Record = record.Record
 pub type Field = record.Field
 pub type ParseError = record.ParseError
 pub type Carried = carry.Carried
+pub type MixedRealizations = datum.MixedRealizations
+
+// Carries records that you already have to the day of observation, and returns them in the same
+// order.
+pub fn carry_all(records: [Record], observed: Date) -> List<Carried> fails MixedRealizations {
+  claim succeeds == datum.share_a_realization(records)
+  claim if fails MixedRealizations(mixed) { datum.names_exactly(mixed.ids_by_realization, records) }
+  claim if succeeds { are_carried(result, records, observed) }
+
+  // Heights that can't be compared never end up in one answer.
+  claim if succeeds {
+    every a in result {
+      every b in result { a.realization == b.realization }
+    }
+  }
+
+  datum.require_one_realization(records)
+  records.map(published => carry.carry(published, observed))
+}
+
+spec fn are_carried(heights: [Carried], records: [Record], observed: Date) -> Bool {
+  heights.size == records.size
+    and every i in 0..records.size { carry.is_carried(heights[i], records[i], observed) }
+}
