@@ -1,0 +1,90 @@
+// Asks the register for one benchmark's record. The importing program lends the register's address,
+// as a provider of grants.Site.
+
+must only panic explicitly
+
+import grants
+import tasks
+import web
+import ./pace { Pace }
+import ./record { Name, ParseError, Record }
+
+// The name by which a program lends the register, if it lends several services.
+pub const service = "benchmark-register"
+
+pub data FetchError { id: Text, reason: Reason }
+
+pub type Reason =
+  | unknown  // The register has no such benchmark.
+  | no_turn(tasks.CancelReason)  // The task's deadline or a cancel came before its turn would.
+  | busy(Duration)  // The register asked for a pause of this length.
+  | status(u16)  // It answered with some other status than 200.
+  | no_answer(Text)  // It couldn't be reached, or its answer didn't arrive. The text says why.
+  | not_a_line  // Its answer was cut short, or wasn't text.
+  | bad_record(ParseError)  // The line isn't a record.
+  | wrong_benchmark(Name)  // It sent this other benchmark's record.
+
+pub FetchError is Shown {
+  fn text(self) -> Text {
+    why = match @reason {
+      :unknown => "the register has no such benchmark"
+      :no_turn(:timed_out) => "the register's rate allows no request before the deadline"
+      :no_turn(_) => "it was canceled before its turn came"
+      :busy(wait) => "the register is busy, and asks for a pause of {wait}"
+      :status(status) => "the register answered with status {status}"
+      :no_answer(cause) => "the register didn't answer: {cause}"
+      :not_a_line => "the register's answer isn't a whole line of text"
+      :bad_record(problem) => "the register's record can't be read: {problem}"
+      :wrong_benchmark(other) => "the register sent the record of {other}"
+    }
+
+    "can't fetch benchmark {@id}: {why}"
+  }
+}
+
+// Makes one try. A retry would fetch the benchmark a second time.
+pub fn fetch(id: Name) -> Record fails FetchError {
+  claim if succeeds { result.id == id }
+  claim if succeeds {
+    any grants.Site.send(_, _, _) returned :ok(:response(answer)) {
+      answer.status == 200 and answer.body == result.line() + "\n"
+    }
+  }
+
+  claim grants.Site.send.calls.size <= 1
+  claim before grants.Site.send(_, _, _) { pace.wait_for_turn returned _ }
+
+  pace.wait_for_turn() catch why { fail FetchError { id, reason: :no_turn(why) } }
+  request = web.Request { timeout: pace.request_timeout }
+  sent = grants.send_to_site(service, "/benchmarks/{id}", request)
+  if requested_pause(sent, Clock.now()) is some(wait) {
+    Pace.pause(wait)
+    fail FetchError { id, reason: :busy(wait) }
+  }
+
+  read_answer(id, sent) catch reason { fail FetchError { id, reason } }
+}
+
+// A 429 that gives no time is waited out for as long as the register counts a request.
+fn requested_pause(sent: web.SendResult, now: Moment) -> Duration? {
+  retry_after = if sent is :response(response) { response.retry_after(now) } else { none }
+  match try sent.status() {
+    429 => retry_after else pace.published_rate.per
+    503 => retry_after
+    else => none
+  }
+}
+
+fn read_answer(id: Name, sent: web.SendResult) -> Record fails Reason {
+  if sent.status() is some(status) and status != 200 {
+    fail if status == 404 { :unknown } else { :status(status) }
+  }
+
+  :response(response) = sent else fail :no_answer(sent.describe())
+
+  // Without its line ending, a record that had lost its last digits would still parse.
+  line = response.body.utf8()?.strip_suffix("\n") else fail :not_a_line
+  published = Record.parse(line) catch problem { fail :bad_record(problem) }
+  if published.id != id { fail :wrong_benchmark(published.id) }
+  published
+}

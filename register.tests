@@ -1,0 +1,109 @@
+import grants { FakeSite }
+
+const line = "HV1041 RVD2011 2011-06-15 12345678 2000 -13690 550"
+
+with grants.Site = FakeSite {}, Pace = pace.Pacer.new()
+
+// Returns why a fetch fails when this is the register's answer.
+fn reason_for(answer: web.SendResult) -> Reason? {
+  grants.Site.replies.push(answer)
+  _ = fetch("HV1041") catch e { return e.reason }
+  none
+}
+
+test "a record is fetched by one GET of its id" {
+  grants.Site.replies.push(web.reply(200, "{line}\n"))
+  expect fetch("HV1041").line() == line
+  expect grants.Site.sent.map(sent => "{sent.service} {sent.method} {sent.path}")
+    == ["benchmark-register GET /benchmarks/HV1041"]
+}
+
+test "a 404 means that there's no such benchmark" {
+  expect reason_for(web.reply(404, "<h1>Not found</h1>")) == :unknown
+}
+
+test "a status counts even if its page can't be read" {
+  expect reason_for(:too_large(404, :body)) == :unknown
+  expect reason_for(:too_large(500, :body)) == :status(500)
+}
+
+test "any other status is reported and isn't retried, even if it comes with a record" {
+  status = each(u16(206), 301, 403, 500, 503)
+  expect reason_for(web.reply(status, "{line}\n")) == :status(status)
+  expect grants.Site.sent.size == 1
+}
+
+test "a missing answer is reported and isn't retried" {
+  answer = each(web.SendResult.timed_out, :not_sent(:not_granted), :canceled(200))
+  expect reason_for(answer) == :no_answer(answer.describe())
+  expect grants.Site.send.calls.size == 1
+}
+
+test "an answer that's cut short anywhere is refused" {
+  expect reason_for(web.reply(200, line[..each(0..=line.size)])) == :not_a_line
+}
+
+test "an answer that isn't this benchmark's record is refused" {
+  expect reason_for(:response(web.Response { status: 200, body: [0xff, '\n'] })) == :not_a_line
+  expect reason_for(web.reply(200, "<html>\n")) == :bad_record(:field_count(1))
+  expect reason_for(web.reply(200, "{line}\n{line}\n")) == :bad_record(:field_count(13))
+  expect reason_for(web.reply(200, "{line.replace("1041", "1042")}\n"))
+    == :wrong_benchmark("HV1042")
+}
+
+// Returns how many seconds it takes to fetch the benchmark this many times.
+fn seconds_to_fetch(times: Int) -> Int {
+  grants.Site.by_path["/benchmarks/HV1041"] = web.reply(200, "{line}\n")
+  start = Clock.monotonic()
+  for _ in 0..times { _ = fetch("HV1041") }
+  (Clock.monotonic() - start).seconds()
+}
+
+test "60 requests go at once, and the next waits for the minute and the timeout to pass" {
+  (times, seconds) = each((60, 0), (61, 70), (120, 70), (121, 140))
+  expect seconds_to_fetch(times) == seconds
+}
+
+test "requests that fail count toward the rate" {
+  start = Clock.monotonic()
+  for _ in 0..61 { expect reason_for(web.reply(404)) == :unknown }
+  expect (Clock.monotonic() - start).seconds() == 70
+}
+
+test "a fetch whose turn would be after its deadline sends nothing" {
+  _ = seconds_to_fetch(60)
+  expect tasks.limit_waits(30s, () => fetch("HV1041")) fails FetchError {
+    id: "HV1041",
+    reason: :no_turn(:timed_out),
+  }
+
+  expect grants.Site.sent.size == 60
+}
+
+test "a pause that the register asks for holds up the next fetch" {
+  (answer, wait) = each(
+    (web.reply(429, headers: [("retry-after", "25")]), 25s),
+    (web.reply(503, headers: [("retry-after", "300")]), 5m),
+    (web.reply(429, headers: [("retry-after", "soon")]), 1m),
+    (web.reply(429), 1m),
+  )
+  expect reason_for(answer) == :busy(wait)
+  expect grants.Site.sent.size == 1
+  expect seconds_to_fetch(1) == wait.seconds()
+}
+
+fn message(reason: Reason) -> Text {
+  "{FetchError { id: "A", reason }}".trim_prefix("can't fetch benchmark A: ")
+}
+
+test message {
+  :no_turn(:timed_out)          => "the register's rate allows no request before the deadline"
+  :no_turn(:shutdown)           => "it was canceled before its turn came"
+  :busy(25s)                    => "the register is busy, and asks for a pause of 25s"
+  :unknown                      => "the register has no such benchmark"
+  :status(500)                  => "the register answered with status 500"
+  :no_answer("timed out")       => "the register didn't answer: timed out"
+  :not_a_line                   => "the register's answer isn't a whole line of text"
+  :bad_record(:invalid(:epoch)) => "the register's record can't be read: its epoch field isn't valid"
+  :wrong_benchmark("B")         => "the register sent the record of B"
+}
