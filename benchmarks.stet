@@ -4,10 +4,16 @@ pub module
 
 must only panic explicitly
 
+part pace, register
+
+import grants
 import time { Date }
 import ./carry
 import ./datum
 import ./record
+
+// Every request to the register goes through the one function that waits for a turn.
+claim never uses grants.Site except [fetch]
 
 pub type Name = record.Name
 pub type Height = record.Height
@@ -19,6 +25,36 @@ pub type Field = record.Field
 pub type ParseError = record.ParseError
 pub type Carried = carry.Carried
 pub type MixedRealizations = datum.MixedRealizations
+
+// Fetches these benchmarks, and returns each as it stands on the day of observation. There's one
+// height for each id, in the same order, though an id that's repeated is fetched only once.
+pub fn heights_at(ids: [Text], observed: Date) -> List<Carried> fails FetchError | MixedRealizations
+    uses grants.Site, Pace, Clock, tasks {
+  claim if succeeds {
+    result.size == ids.size and every i in 0..ids.size { result[i].id == ids[i] }
+  }
+
+  claim if succeeds {
+    every a in result {
+      every b in result { a.realization == b.realization }
+    }
+  }
+
+  claim if succeeds {
+    any fetch_records(_) returned records { are_carried(result, records, observed) }
+  }
+
+  claim if fails MixedRealizations(mixed) {
+    any fetch_records(_) returned records {
+      not datum.share_a_realization(records)
+        and datum.names_exactly(mixed.ids_by_realization, records)
+    }
+  }
+
+  claim fetch_records.calls.size <= 1
+
+  carry_all(fetch_records(ids), observed)
+}
 
 // Carries records that you already have to the day of observation, and returns them in the same
 // order.

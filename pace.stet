@@ -1,12 +1,14 @@
 // Keeps all of a program's requests within the register's published rate.
 
+part of benchmarks
+
 import rate_limit
 import tasks
 
-pub const published_rate = rate_limit.WindowLimit { n: 60, per: 1m }
+pub const published_rate: rate_limit.WindowLimit = rate_limit.WindowLimit { n: 60, per: 1m }
 
 // How long a request may take, including the time to connect.
-pub const request_timeout = 10s
+const request_timeout = 10s
 
 // The limiter is private, so that a program can't give it another rate.
 pub type Pacer { limiter: rate_limit.Limiter }
@@ -26,6 +28,6 @@ fn Pacer.handle(edit self, request: rate_limit.Request) -> rate_limit.Response {
 fn Pacer.pause(edit self, wait: Duration) { @limiter.pause(wait) }
 
 // Waits until one more request may be sent, and counts it.
-pub fn wait_for_turn() fails tasks.CancelReason {
+fn wait_for_turn() fails tasks.CancelReason {
   rate_limit.wait_for_turn_from(request => Pace.handle(request))
 }

@@ -1,20 +1,19 @@
-// Asks the register for one benchmark's record. The importing program lends the register's address,
-// as a provider of grants.Site.
+// Asks the register for benchmarks' records. The importing program lends the register's address, as
+// a provider of grants.Site.
 
-must only panic explicitly
+part of benchmarks
 
 import grants
 import tasks
 import web
-import ./pace { Pace }
-import ./record { Name, ParseError, Record }
 
 // The name by which a program lends the register, if it lends several services.
-pub const service = "benchmark-register"
+pub const service: Str = "benchmark-register"
 
 pub data FetchError { id: Text, reason: Reason }
 
 pub type Reason =
+  | invalid_id  // No benchmark could have this id, so nothing was sent.
   | unknown  // The register has no such benchmark.
   | no_turn(tasks.CancelReason)  // The task's deadline or a cancel came before its turn would.
   | busy(Duration)  // The register asked for a pause of this length.
@@ -27,6 +26,7 @@ pub type Reason =
 pub FetchError is Shown {
   fn text(self) -> Text {
     why = match @reason {
+      :invalid_id => "an id is 1 to 32 capitals, digits and hyphens"
       :unknown => "the register has no such benchmark"
       :no_turn(:timed_out) => "the register's rate allows no request before the deadline"
       :no_turn(_) => "it was canceled before its turn came"
@@ -42,8 +42,45 @@ pub FetchError is Shown {
   }
 }
 
+// Returns the published record for each id, in order, whatever their realizations. It stops at the
+// first that can't be fetched. Use it with `carry_all` to carry the same records to several days.
+pub fn fetch_records(ids: [Text]) -> List<Record> fails FetchError
+    uses grants.Site, Pace, Clock, tasks {
+  claim if succeeds { are_records_of(result, ids) }
+  claim if succeeds {
+    every published in result { was_fetched(published) }
+  }
+
+  claim before fetch(id) { ids.has(id) and not fetch(id) called }
+
+  // A mistyped id is found before any of the rate is spent.
+  names = ids.map(id => Name.of(id) else fail FetchError { id, reason: :invalid_id })
+
+  var fetched = Map<Name, Record>(), records = List<Record>()
+  for at, id in names {
+    invariant are_records_of(records, ids[..at])
+    invariant every name, published in fetched { published.id == name and was_fetched(published) }
+    invariant every published in records { was_fetched(published) }
+    invariant every fetch(name) returned _ { fetched.has(name) }
+    invariant fetch never failed
+
+    if not fetched.has(id) { fetched[id] = fetch(id) }
+    records.push(fetched[id])
+  }
+
+  records
+}
+
+spec fn are_records_of(records: [Record], ids: [Text]) -> Bool {
+  records.size == ids.size and every i in 0..ids.size { records[i].id == ids[i] }
+}
+
+spec fn was_fetched(published: Record) -> Bool {
+  any fetch(_) returned answer { answer == published }
+}
+
 // Makes one try. A retry would fetch the benchmark a second time.
-pub fn fetch(id: Name) -> Record fails FetchError {
+fn fetch(id: Name) -> Record fails FetchError {
   claim if succeeds { result.id == id }
   claim if succeeds {
     any grants.Site.send(_, _, _) returned :ok(:response(answer)) {
@@ -52,10 +89,10 @@ pub fn fetch(id: Name) -> Record fails FetchError {
   }
 
   claim grants.Site.send.calls.size <= 1
-  claim before grants.Site.send(_, _, _) { pace.wait_for_turn returned _ }
+  claim before grants.Site.send(_, _, _) { wait_for_turn returned _ }
 
-  pace.wait_for_turn() catch why { fail FetchError { id, reason: :no_turn(why) } }
-  request = web.Request { timeout: pace.request_timeout }
+  wait_for_turn() catch why { fail FetchError { id, reason: :no_turn(why) } }
+  request = web.Request { timeout: request_timeout }
   sent = grants.send_to_site(service, "/benchmarks/{id}", request)
   if requested_pause(sent, Clock.now()) is some(wait) {
     Pace.pause(wait)
@@ -69,7 +106,7 @@ pub fn fetch(id: Name) -> Record fails FetchError {
 fn requested_pause(sent: web.SendResult, now: Moment) -> Duration? {
   retry_after = if sent is :response(response) { response.retry_after(now) } else { none }
   match try sent.status() {
-    429 => retry_after else pace.published_rate.per
+    429 => retry_after else published_rate.per
     503 => retry_after
     else => none
   }

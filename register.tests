@@ -1,8 +1,8 @@
 import grants { FakeSite }
 
-const line = "HV1041 RVD2011 2011-06-15 12345678 2000 -13690 550"
+with grants.Site = FakeSite {}, Pace = Pacer.new()
 
-with grants.Site = FakeSite {}, Pace = pace.Pacer.new()
+const line = "HV1041 RVD2011 2011-06-15 12345678 2000 -13690 550"
 
 // Returns why a fetch fails when this is the register's answer.
 fn reason_for(answer: web.SendResult) -> Reason? {
@@ -97,6 +97,7 @@ fn message(reason: Reason) -> Text {
 }
 
 test message {
+  :invalid_id                   => "an id is 1 to 32 capitals, digits and hyphens"
   :no_turn(:timed_out)          => "the register's rate allows no request before the deadline"
   :no_turn(:shutdown)           => "it was canceled before its turn came"
   :busy(25s)                    => "the register is busy, and asks for a pause of 25s"
