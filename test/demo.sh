@@ -1,0 +1,40 @@
+#!/bin/sh
+# Builds the demo, and runs it against the sample register over real HTTP.
+set -e
+
+work=$(mktemp -d)
+server=
+trap '[ -z "$server" ] || kill "$server"; rm -rf "$work"' EXIT
+stet build demo/main.stet -o "$work/demo"
+
+timeout 60 python3 -u -m http.server 0 --bind 127.0.0.1 --directory demo/register \
+  > "$work/started" 2> "$work/requests" &
+server=$!
+until grep -qs 'port [0-9]* ' "$work/started"; do
+  kill -0 "$server"
+  sleep 0.1
+done
+port=$(sed -n 's/.* port \([0-9]*\) .*/\1/p' "$work/started")
+export REGISTER_URL="http://127.0.0.1:$port"
+
+"$work/demo" 2027-01-07 HV1041 PL-7 HV1041 > "$work/heights"
+diff - "$work/heights" <<END
+HV1041: 12.267850 m ± 3.712 mm in RVD2011
+PL-7: -1.334632 m ± 5.001 mm in RVD2011
+HV1041: 12.267850 m ± 3.712 mm in RVD2011
+END
+[ "$(grep -c 'GET /benchmarks/' "$work/requests")" = 2 ]
+
+# The first argument is part of the message, and the rest are ids.
+expect_refusal() {
+  message=$1
+  shift
+  status=0
+  "$work/demo" 2027-01-07 "$@" > "$work/heights" 2> "$work/error" || status=$?
+  [ "$status" = 1 ]
+  [ ! -s "$work/heights" ]
+  grep -qF "$message" "$work/error"
+}
+
+expect_refusal "RVD2011 has HV1041, PL-7; RVD1988 has OLD-88" HV1041 OLD-88 PL-7
+expect_refusal "can't fetch benchmark HV9: the register has no such benchmark" HV1041 HV9
