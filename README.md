@@ -1,3 +1,89 @@
 # benchmarks
 
-A Stet package that fetches benchmark heights of record from a register, and carries each to the day of observation by its subsidence rate.
+A Stet package that fetches benchmark heights of record from a register, and carries each to the day of observation by its subsidence rate. It refuses benchmarks from mixed datum realizations, and stays within the register's request rate.
+
+## Using it
+Add it with `stet add DIR survey/benchmarks`, where DIR is this folder. In your package.stet, put `may use Clock, grants.Site, tasks` below its entry, and `may connect to $REGISTER_URL` in your program's limits. The package can reach only the register that you lend it.
+
+```stet
+import grants
+import settings
+import survey/benchmarks { Pace, Pacer }
+import time { Date }
+import web
+
+fn main() {
+  url = settings.url("REGISTER_URL") else fail settings.invalid("REGISTER_URL", "it isn't set")
+  register = web.Client { site: web.site(url) }
+  ids: List<Text> = ["HV1041", "PL-7"]
+  rule = grants.get("/benchmarks/").with_subpaths(ids.size)
+
+  // Make one Pacer for the whole program, so that all of its requests share the rate.
+  with Pace = Pacer.new(), grants.Site = grants.allow(register, [rule]) {
+    for height in benchmarks.heights_at(ids, Date { year: 2027, month: 1, day: 7 }) {
+      Console.print("{height.id}: {height.height_um} ± {height.sigma_um} µm")
+    }
+  }
+}
+```
+
+| Call | What it does |
+|-|-|
+| `heights_at(ids, observed)` | Returns a `Carried` for each id, in order, with its `id`, `realization`, `elapsed_days`, `height_um` and `sigma_um` |
+| `fetch_records(ids)` | Returns the published records, whatever their realizations |
+| `carry_all(records, observed)` | Carries records that you already have, with no network |
+| `Record.parse(line)`, `record.line()` | Read and write the register's format |
+
+A request gives all of its heights or none. `MixedRealizations` lists its benchmarks by realization, in `ids_by_realization`. `FetchError` has the `id` that couldn't be fetched, and a `reason` (see register.stet). Nothing is retried.
+
+A carried height is `height + rate × days`, with a half micrometre rounded away from zero. Its standard uncertainty is `√(height sigma² + (rate sigma × days)²)`, rounded up to a micrometre.
+
+## Testing your program
+In a .tests file, `with benchmarks` provides a Pacer and a stand-in register, which enforces the real one's rate. benchmarks.fakes lists the failures that you can choose.
+
+```stet
+import grants
+import survey/benchmarks { FetchError, Record }
+import time { Date }
+
+test "a sinking benchmark, once the register is back" with benchmarks {
+  grants.Site.publish(Record.parse("A1 RVD2011 2027-01-01 5000000 2000 -10000 0"))
+  grants.Site.fail_next("A1", :status(503))
+  day = Date { year: 2027, month: 1, day: 7 }
+
+  expect benchmarks.heights_at(["A1"], day) fails FetchError { id: "A1", reason: :status(503) }
+  expect benchmarks.heights_at(["A1"], day)[0].height_um == 4_999_940
+  expect grants.Site.asked == ["A1", "A1"]
+}
+```
+
+## The demo
+demo/main.stet prints heights, and demo/register is a sample register that any file server can serve. Add `OLD-88` to see a refusal.
+
+    stet build demo/main.stet -o tmp/demo
+    timeout 60 python3 -m http.server 8765 --bind 127.0.0.1 --directory demo/register &
+    sleep 1
+    REGISTER_URL=http://127.0.0.1:8765 tmp/demo 2027-01-07 HV1041 HV1042 PL-7
+
+## The register
+`GET /benchmarks/ID` answers 404, or 200 with one line that ends in a line feed:
+
+    HV1041 RVD2011 2011-06-15 12345678 2000 -13690 550
+
+| Fields, in order | Form |
+|-|-|
+| Id, datum realization | 1 to 32 capitals, digits and hyphens |
+| Epoch | YYYY-MM-DD |
+| Height, its sigma | Micrometres, in up to 11 digits |
+| Rate, its sigma | Nanometres a day, in up to 9 digits. Sinking is negative, so -13690 is about 5 mm down a year |
+
+A number has no plus sign or leading zeros, and a sigma isn't negative. The register allows 60 requests in any minute, and answers 429 beyond that. The package waits for its turn, and counts each request for 70 seconds, since one can take 10 to arrive. Separate processes don't share a count.
+
+## What's proved
+- An answer never mixes realizations. Once its records are fetched, a request is refused for that only if they do mix, and the refusal lists exactly its benchmarks, each under its own realization.
+- Each height and uncertainty follows the formulas above, for every record and day, without overflow. Carrying never reduces an uncertainty, or moves a benchmark against its rate as time goes on.
+- An answer has one height for each id, in order, carried from a record that the register sent for that id.
+- A line that parses is written back as the same text, and every record's line parses back to that record. For the four numbers, the parser checks the spelling on every call.
+- A request fetches no benchmark twice, and each fetch calls the lent register at most once, after waiting for a turn.
+
+These are only tested: that the turns keep to the rate, even with several tasks and slow requests; pausing when the register asks; the path that's requested; that a good answer is accepted, and which `reason` a bad one gets; the messages; and the stand-in.
