@@ -39,7 +39,7 @@ pub fn carry(record: Record, observed: Date) -> Carried {
 
   // The sum is rounded, and not the movement alone, which would send some ties the other way.
   height_nm = record.height_um * nm_per_um + record.rate_nm_per_day * elapsed_days
-  height_um = height_nm.mul_div(1, nm_per_um, :half_up) else panic("a quotient by 1000 fits")
+  height_um = height_nm.mul_div(1, nm_per_um, :half_up) else never
 
   sigma_um = combine_sigmas(
     record.height_sigma_um * nm_per_um,
