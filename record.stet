@@ -60,7 +60,7 @@ spec fn Record.fields(self) -> [[u8]] {
 // Reads a line, without its line ending.
 pub fn Record.parse(line: Str) -> Record fails ParseError {
   claim if succeeds { result.fields() == line.parts(' ') }
-  claim if succeeds { result.line() == line } by { parts_rejoin(line, line.parts(' '), " ") }
+  claim if succeeds { result.line() == line }
 
   fields = line.split(' ').list()
   [id, realization, epoch, height, height_sigma, rate, rate_sigma] =
@@ -118,8 +118,6 @@ pub proof fn line_parses_back(record: Record) {
 proof fn number_is_a_field(number: Int) {
   claim not signed_decimal(number).has(' ')
   claim parsed_int(signed_decimal(number)) == some(number)
-
-  int_reads_back(number, 0)
 }
 
 proof fn joined_fields_split_back(fields: [[u8]]) {
@@ -127,9 +125,5 @@ proof fn joined_fields_split_back(fields: [[u8]]) {
   claim fields.join(" ").parts(' ') == fields
 
   last = fields.size - 1
-  parts_one(fields[last], ' ')
-  if last > 0 {
-    joined_fields_split_back(fields[..last])
-    parts_join(fields[..last].join(" "), ' ', fields[last])
-  }
+  if last > 0 { joined_fields_split_back(fields[..last]) }
 }

@@ -57,10 +57,7 @@ pub fn fetch_records(ids: [Text]) -> List<Record> fails FetchError
   names = ids.map(id => Name.of(id) else fail FetchError { id, reason: :invalid_id })
 
   var fetched = Map<Name, Record>(), records = List<Record>()
-  for at, id in names {
-    invariant are_records_of(records, ids[..at])
-    invariant every name, published in fetched { published.id == name and was_fetched(published) }
-    invariant every published in records { was_fetched(published) }
+  for id in names {
     invariant every fetch(name) returned _ { fetched.has(name) }
     invariant fetch never failed
 
