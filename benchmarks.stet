@@ -15,6 +15,9 @@ import ./record
 // Every request to the register goes through the one function that waits for a turn.
 claim never uses grants.Site except [fetch]
 
+// Every fetch goes through the one function that remembers what it has fetched.
+claim never uses fetch except [fetch_records]
+
 pub type Name = record.Name
 pub type Height = record.Height
 pub type HeightSigma = record.HeightSigma
@@ -52,6 +55,7 @@ pub fn heights_at(ids: [Text], observed: Date) -> List<Carried> fails FetchError
   }
 
   claim fetch_records.calls.size <= 1
+  claim before grants.Site.send(_, path, _) { is_first_request_for_one_of(ids, path) }
 
   carry_all(fetch_records(ids), observed)
 }

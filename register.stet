@@ -52,6 +52,7 @@ pub fn fetch_records(ids: [Text]) -> List<Record> fails FetchError
   }
 
   claim before fetch(id) { ids.has(id) and not fetch(id) called }
+  claim before grants.Site.send(_, path, _) { is_first_request_for_one_of(ids, path) }
 
   // A mistyped id is found before any of the rate is spent.
   names = ids.map(id => Name.of(id) else fail FetchError { id, reason: :invalid_id })
@@ -60,6 +61,12 @@ pub fn fetch_records(ids: [Text]) -> List<Record> fails FetchError
   for id in names {
     invariant every fetch(name) returned _ { fetched.has(name) }
     invariant fetch never failed
+    invariant every grants.Site.send(_, path, _) returned _ {
+      any name, _ in fetched { path == "/benchmarks/" + name }
+    }
+
+    invariant every _, published in fetched { was_fetched(published) }
+    invariant every published in records { was_fetched(published) }
 
     if not fetched.has(id) { fetched[id] = fetch(id) }
     records.push(fetched[id])
@@ -76,6 +83,12 @@ spec fn was_fetched(published: Record) -> Bool {
   any fetch(_) returned answer { answer == published }
 }
 
+// This is about what the register sees, whichever function sends it.
+spec fn is_first_request_for_one_of(ids: [Text], path: Str) -> Bool {
+  is_wanted = any id in ids { path == "/benchmarks/" + id }
+  is_wanted and grants.Site.send(_, path, _) never called
+}
+
 // Makes one try. A retry would fetch the benchmark a second time.
 fn fetch(id: Name) -> Record fails FetchError {
   claim if succeeds { result.id == id }
@@ -86,11 +99,12 @@ fn fetch(id: Name) -> Record fails FetchError {
   }
 
   claim grants.Site.send.calls.size <= 1
+  claim every grants.Site.send(_, path, _) returned _ { path == "/benchmarks/" + id }
   claim before grants.Site.send(_, _, _) { wait_for_turn returned _ }
 
   wait_for_turn() catch why { fail FetchError { id, reason: :no_turn(why) } }
   request = web.Request { timeout: request_timeout }
-  sent = grants.send_to_site(service, "/benchmarks/{id}", request)
+  sent = grants.send_to_site(service, path_of(id), request)
   if requested_pause(sent, Clock.now()) is some(wait) {
     Pace.pause(wait)
     fail FetchError { id, reason: :busy(wait) }
@@ -98,6 +112,9 @@ fn fetch(id: Name) -> Record fails FetchError {
 
   read_answer(id, sent) catch reason { fail FetchError { id, reason } }
 }
+
+// An id has nothing to escape, so the path is written out as it will be sent.
+fn path_of(id: Name) -> Href { Href.on_this_site("/benchmarks/{id}") else never }
 
 // A 429 that gives no time is waited out for as long as the register counts a request.
 fn requested_pause(sent: web.SendResult, now: Moment) -> Duration? {

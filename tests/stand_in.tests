@@ -31,6 +31,14 @@ test "the stand-in serves the records and realizations that a test chooses" {
   expect grants.Site.asked == ["B0", "B1", "B2", "B0", "B1"]
 }
 
+test "a long request that names each benchmark twice fetches each once, in order" {
+  ids = publish(500)
+  heights = heights_at(ids + ids.reversed(), observed)
+  expect heights.map(height => height.id) == ids + ids.reversed()
+  expect grants.Site.asked == ids
+  expect grants.Site.over_rate == 0
+}
+
 test "a chosen failure hits one request for one benchmark" {
   (failure, reason) = each(
     (FakeFailure.busy(30s), Reason.busy(30s)),
