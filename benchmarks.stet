@@ -54,6 +54,8 @@ pub fn heights_at(ids: [Text], observed: Date) -> List<Carried> fails FetchError
     }
   }
 
+  claim if fails FetchError(error) { is_to_blame(error, ids) }
+
   claim fetch_records.calls.size <= 1
   claim before grants.Site.send(_, path, _) { is_first_request_for_one_of(ids, path) }
 

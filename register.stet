@@ -51,6 +51,13 @@ pub fn fetch_records(ids: [Text]) -> List<Record> fails FetchError
     every published in result { was_fetched(published) }
   }
 
+  claim if fails FetchError(error) { is_to_blame(error, ids) }
+
+  // Nothing is fetched for a request that has an invalid id, or after a fetch has failed.
+  claim before fetch(_) {
+    fetch never failed and every id in ids { record.is_name(id) }
+  }
+
   claim before fetch(id) { ids.has(id) and not fetch(id) called }
   claim before grants.Site.send(_, path, _) { is_first_request_for_one_of(ids, path) }
 
@@ -83,6 +90,13 @@ spec fn was_fetched(published: Record) -> Bool {
   any fetch(_) returned answer { answer == published }
 }
 
+// The error names an id of the request, which is invalid or else failed with that very error.
+spec fn is_to_blame(error: FetchError, ids: [Text]) -> Bool {
+  has_failed = any fetch(id) failed failure { id == error.id and failure == error }
+  ids.has(error.id)
+    and if error.reason is :invalid_id { not record.is_name(error.id) } else { has_failed }
+}
+
 // This is about what the register sees, whichever function sends it.
 spec fn is_first_request_for_one_of(ids: [Text], path: Str) -> Bool {
   is_wanted = any id in ids { path == "/benchmarks/" + id }
@@ -92,10 +106,14 @@ spec fn is_first_request_for_one_of(ids: [Text], path: Str) -> Bool {
 // Makes one try. A retry would fetch the benchmark a second time.
 fn fetch(id: Name) -> Record fails FetchError {
   claim if succeeds { result.id == id }
-  claim if succeeds {
-    any grants.Site.send(_, _, _) returned :ok(:response(answer)) {
-      answer.status == 200 and answer.body == result.line() + "\n"
-    }
+  claim if succeeds { was_sent(result) }
+
+  claim if fails FetchError(error) { error.id == id and is_what_happened(error.reason, id) }
+
+  // It fails only if it had no turn, or asked the register and wasn't sent this benchmark's record.
+  claim if fails { wait_for_turn failed _ or grants.send_to_site called }
+  claim every published: Record {
+    if fails and published.id == id { not was_sent(published) }
   }
 
   claim grants.Site.send.calls.size <= 1
@@ -113,6 +131,32 @@ fn fetch(id: Name) -> Record fails FetchError {
   read_answer(id, sent) catch reason { fail FetchError { id, reason } }
 }
 
+spec fn was_sent(published: Record) -> Bool {
+  any grants.Site.send(_, _, _) returned :ok(sent) { is_answer_with(sent, published) }
+}
+
+spec fn is_answer_with(sent: web.SendResult, published: Record) -> Bool {
+  sent is :response(answer) and answer.status == 200 and answer.body == published.line() + "\n"
+}
+
+// No reason misleads, as by calling a benchmark unknown when the register was only down.
+spec fn is_what_happened(reason: Reason, id: Name) -> Bool {
+  match reason {
+    :invalid_id => false
+    :no_turn(why) => wait_for_turn failed why and grants.Site.send never called
+    :unknown => was_answered_with(404)
+    :busy(_) => was_answered_with(429) or was_answered_with(503)
+    :status(status) => was_answered_with(status) and status is not 200 | 404 | 429
+    :no_answer(_) => grants.Site.send never returned :ok(:response(_))
+    :not_a_line | :bad_record(_) => was_answered_with(200)
+    :wrong_benchmark(other) => was_answered_with(200) and other != id
+  }
+}
+
+spec fn was_answered_with(status: u16) -> Bool {
+  any grants.Site.send(_, _, _) returned :ok(sent) { sent.status() == some(status) }
+}
+
 // An id has nothing to escape, so the path is written out as it will be sent.
 fn path_of(id: Name) -> Href { Href.on_this_site("/benchmarks/{id}") else never }
 
@@ -127,6 +171,10 @@ fn requested_pause(sent: web.SendResult, now: Moment) -> Duration? {
 }
 
 fn read_answer(id: Name, sent: web.SendResult) -> Record fails Reason {
+  claim every wanted: Record {
+    if wanted.id == id and is_answer_with(sent, wanted) { succeeds }
+  }
+
   if sent.status() is some(status) and status != 200 {
     fail if status == 404 { :unknown } else { :status(status) }
   }
@@ -135,7 +183,15 @@ fn read_answer(id: Name, sent: web.SendResult) -> Record fails Reason {
 
   // Without its line ending, a record that had lost its last digits would still parse.
   line = response.body.utf8()?.strip_suffix("\n") else fail :not_a_line
-  published = Record.parse(line) catch problem { fail :bad_record(problem) }
+  published = Record.parse(line) catch problem {
+    prove every wanted: Record { wanted.line() != line } by { record.line_parses_back(wanted) }
+    fail :bad_record(problem)
+  }
+
+  prove every wanted: Record { wanted.line() != line or wanted == published } by {
+    record.line_parses_back(wanted)
+  }
+
   if published.id != id { fail :wrong_benchmark(published.id) }
   published
 }

@@ -39,6 +39,16 @@ test "a long request that names each benchmark twice fetches each once, in order
   expect grants.Site.over_rate == 0
 }
 
+test "a long request that fails names the benchmark at fault" {
+  ids = publish(500)
+  expect heights_at(ids + ["b1"], observed) fails FetchError { id: "b1", reason: :invalid_id }
+  expect grants.Site.asked == []
+
+  grants.Site.fail_next("B333", :status(500))
+  expect heights_at(ids, observed) fails FetchError { id: "B333", reason: :status(500) }
+  expect grants.Site.asked == ids[..334]
+}
+
 test "a chosen failure hits one request for one benchmark" {
   (failure, reason) = each(
     (FakeFailure.busy(30s), Reason.busy(30s)),
