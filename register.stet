@@ -120,6 +120,19 @@ fn fetch(id: Name) -> Record fails FetchError {
   claim every grants.Site.send(_, path, _) returned _ { path == "/benchmarks/" + id }
   claim before grants.Site.send(_, _, _) { wait_for_turn returned _ }
 
+  // A redirect that's followed would be a request that took no turn, and one with a longer timeout
+  // could arrive after its turn had stopped counting.
+  claim before grants.Site.send(to, _, request) {
+    to == service
+      and request.method == "GET"
+      and request.max_redirects == 0
+      and request.timeout is some(timeout)
+      and timeout <= 10s
+  }
+
+  // The register gets all of that time, unless the task's own deadline comes first.
+  claim before grants.send_to_site(_, _, request) { request.timeout == some(10s) }
+
   wait_for_turn() catch why { fail FetchError { id, reason: :no_turn(why) } }
   request = web.Request { timeout: request_timeout }
   sent = grants.send_to_site(service, path_of(id), request)

@@ -33,6 +33,14 @@ test "any other status is reported and isn't retried, even if it comes with a re
   expect grants.Site.sent.size == 1
 }
 
+test "a redirect is reported and isn't followed" {
+  status = each(u16(301), 302, 303, 307, 308)
+  grants.Site.by_path["/benchmarks/MOVED"] = web.reply(200, "{line}\n")
+  moved = web.reply(status, headers: [("location", "/benchmarks/MOVED")])
+  expect reason_for(moved) == :status(status)
+  expect grants.Site.sent.size == 1
+}
+
 test "a missing answer is reported and isn't retried" {
   answer = each(web.SendResult.timed_out, :not_sent(:not_granted), :canceled(200))
   expect reason_for(answer) == :no_answer(answer.describe())

@@ -7,7 +7,12 @@ server=
 trap '[ -z "$server" ] || kill "$server"; rm -rf "$work"' EXIT
 stet build demo/main.stet -o "$work/demo"
 
-timeout 60 python3 -u -m http.server 0 --bind 127.0.0.1 --directory demo/register \
+# The server redirects a request for a folder to its index, which here is a valid record.
+cp -R demo/register "$work/register"
+mkdir "$work/register/benchmarks/MOVED"
+echo "MOVED RVD2011 2011-06-15 0 0 0 0" > "$work/register/benchmarks/MOVED/index.html"
+
+timeout 60 python3 -u -m http.server 0 --bind 127.0.0.1 --directory "$work/register" \
   > "$work/started" 2> "$work/requests" &
 server=$!
 until grep -qs 'port [0-9]* ' "$work/started"; do
@@ -38,3 +43,5 @@ expect_refusal() {
 
 expect_refusal "RVD2011 has HV1041, PL-7; RVD1988 has OLD-88" HV1041 OLD-88 PL-7
 expect_refusal "can't fetch benchmark HV9: the register has no such benchmark" HV1041 HV9
+expect_refusal "can't fetch benchmark MOVED: the register answered with status 301" MOVED
+[ "$(grep -c 'GET /benchmarks/MOVED' "$work/requests")" = 1 ]
