@@ -4,11 +4,9 @@ part of benchmarks
 
 import rate_limit
 import tasks
+import ./turns { request_timeout }
 
-pub const published_rate: rate_limit.WindowLimit = rate_limit.WindowLimit { n: 60, per: 1m }
-
-// How long a request may take, including the time to connect.
-const request_timeout = 10s
+pub const published_rate: rate_limit.WindowLimit = turns.published_rate
 
 // The limiter is private, so that a program can't give it another rate.
 pub type Pacer { limiter: rate_limit.Limiter }

@@ -1,0 +1,97 @@
+// Counts the turns that have been given, and decides whether there's room for one more.
+//
+// The claims spell out their own numbers, so that they'd catch a slip in the constants. Their times
+// are in microseconds.
+
+must only panic explicitly
+
+import rate_limit { Decision, Window, WindowLimit, micros_of }
+
+pub const published_rate: WindowLimit = WindowLimit { n: 60, per: 1m }
+
+// How long a request may take, including the time to connect.
+pub const request_timeout = 10s
+
+// The register counts a request when it arrives, which may be any time before its timeout.
+const counted_rate: WindowLimit = WindowLimit {
+  ..published_rate,
+  per: published_rate.per + request_timeout,
+}
+
+pub type Turns {
+  window: Window = Window.new(),
+  pub readonly given: ProofOnly<List<Int>> = proof_only([]),  // The time of every turn so far.
+}
+  // No 70 seconds ever have more than 60 turns, and no turn is forgotten.
+  claim every start: Int { count_within(@given, start, 70s) <= 60 }
+  claim every method { (old @given).is_prefix_of(@given) }
+
+  // The window is an exact summary of those turns.
+  claim @window.is_well_formed(counted_rate) and every turn in @given { turn <= @latest_time() }
+  claim every now: Int {
+    now < @latest_time() or @window.used_at(counted_rate, now) == still_counting(@given, now)
+  }
+
+pub fn Turns.new() -> Turns {
+  claim result.given == [] and result.latest_time() == micros_of(MonotonicTime.distant_past())
+
+  Turns {}
+}
+
+// Gives a turn and counts it, or else says how long to wait. If `now` is earlier than it was in
+// some call before, that call's time is used.
+pub fn Turns.try_take(edit self, now: MonotonicTime) -> Decision {
+  spec at = max(micros_of(now), (old self).latest_time())
+  claim @latest_time() == at
+  claim (result is :allowed) == (still_counting(old @given, at) < 60)
+  claim @given == if result is :allowed { old @given + [at] } else { old @given }
+
+  spec earlier = @window
+  decision = @window.try_take(counted_rate, now)
+  proof rate_limit.take_keeps_well_formed(earlier, @window, counted_rate, now, 1)
+  spec taken = Int(decision is :allowed)
+  prove every time: Int {
+    @window.has_counted_take(earlier, counted_rate, micros_of(now), taken, time)
+  } by {
+    rate_limit.take_counts_once(earlier, @window, counted_rate, now, 1, time)
+  }
+
+  prove every start: Int {
+    not (start <= at < start + 70s.micros())
+      or count_within(@given, start, 70s) <= still_counting(@given, at)
+  }
+
+  if decision is :allowed { @given = proof_only(@given + [at]) }
+  decision
+}
+
+pub spec fn Turns.latest_time(self) -> Int { @window.last_seen_micros() }
+
+spec fn still_counting(turns: [Int], now: Int) -> Int {
+  turns.count(turn => now - turn < 70s.micros())
+}
+
+spec fn count_within(times: [Int], start: Int, length: Duration) -> Int {
+  times.count(time => start <= time < start + length.micros())
+}
+
+// The register never sees more than 60 requests in a minute, in whatever order they arrive, so long
+// as each arrives within 10 seconds of its turn.
+pub proof fn arrivals_keep_to_the_rate(turns: Turns, arrivals: [Int], minute: MonotonicTime) {
+  require arrivals.size == turns.given.size
+  require every i, turn in turns.given { turn <= arrivals[i] <= turn + 10s.micros() }
+  claim count_within(arrivals, micros_of(minute), 1m) <= 60
+
+  arrivals_are_among_turns(turns.given, arrivals, micros_of(minute))
+}
+
+proof fn arrivals_are_among_turns(turns: [Int], arrivals: [Int], start: Int) {
+  require arrivals.size == turns.size
+  require every i, turn in turns { turn <= arrivals[i] <= turn + 10s.micros() }
+  claim count_within(arrivals, start, 1m) <= count_within(turns, start - 10s.micros(), 70s)
+
+  last = turns.size - 1
+  if last >= 0 {
+    arrivals_are_among_turns(turns[..last], arrivals[..last], start)
+  }
+}

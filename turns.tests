@@ -1,0 +1,35 @@
+// Asks for this many turns at once, and returns how many were given.
+fn Turns.take_up_to(edit self, count: Int, now: MonotonicTime) -> Int {
+  var given = 0
+  for _ in 0..count {
+    if @try_take(now) is :allowed { given += 1 }
+  }
+
+  given
+}
+
+test "a turn counts for 70 seconds, and the wait ends when the oldest stops counting" {
+  start = Clock.monotonic()
+  var turns = Turns.new()
+  expect turns.take_up_to(20, start) == 20
+  expect turns.take_up_to(60, start + 30s) == 40
+  expect turns.try_take(start + 30s) == :wait(40s)
+  expect turns.try_take(start + 70s - 1us) == :wait(1us)
+  expect turns.take_up_to(60, start + 70s) == 20
+  expect turns.try_take(start + 70s) == :wait(30s)
+}
+
+test "a quiet day saves up no more than 60 turns" {
+  start = Clock.monotonic()
+  var turns = Turns.new()
+  expect turns.take_up_to(1, start) == 1
+  expect turns.take_up_to(100, start + 24h) == 60
+}
+
+test "a time that goes backward frees no turn" {
+  start = Clock.monotonic()
+  var turns = Turns.new()
+  expect turns.take_up_to(30, start) == 30
+  expect turns.take_up_to(60, start - 5m) == 30
+  expect turns.take_up_to(60, start + 69s) == 0
+}
