@@ -1,31 +1,57 @@
 // Keeps all of a program's requests within the register's published rate.
+//
+// The limiter lines up the tasks that are waiting, and wakes each when its turn is due. It has no
+// claims, so `Turns`, which is proved, has the last word. They count alike, and differ only by the
+// moment that passes between asking one and asking the other.
 
 part of benchmarks
 
-import rate_limit
+import rate_limit { micros_of }
 import tasks
-import ./turns { request_timeout }
+import ./turns { Turns, request_timeout }
 
 pub const published_rate: rate_limit.WindowLimit = turns.published_rate
 
-// The limiter is private, so that a program can't give it another rate.
-pub type Pacer { limiter: rate_limit.Limiter }
+// The fields are private, so that a program can't give it another rate.
+pub type Pacer { limiter: rate_limit.Limiter, turns: Turns }
+  claim every method { (old @turns.given).is_prefix_of(@turns.given) }
 
 // Provide this once, around everything that fetches. Each Pacer has a count of its own.
-pub locked port Pace = Pacer { handle, pause }
+pub locked port Pace = Pacer { handle, take_turn, pause }
 
 pub fn Pacer.new() -> Pacer uses tasks {
   // The register counts a request when it arrives, which may be any time before its timeout.
-  Pacer { limiter: rate_limit.Limiter.new(published_rate, margin: request_timeout) }
+  limiter = rate_limit.Limiter.new(published_rate, margin: request_timeout)
+  Pacer { limiter, turns: Turns.new() }
 }
 
 fn Pacer.handle(edit self, request: rate_limit.Request) -> rate_limit.Response {
   @limiter.handle(request)
 }
 
+// The clock is read under the lock, so the turns of all cores are in order.
+fn Pacer.take_turn(edit self) -> rate_limit.Decision {
+  claim any Clock.monotonic() returned now { @turns.has_decided(result, old @turns, now) }
+
+  @turns.try_take(Clock.monotonic())
+}
+
 fn Pacer.pause(edit self, wait: Duration) { @limiter.pause(wait) }
 
 // Waits until one more request may be sent, and counts it.
 fn wait_for_turn() fails tasks.CancelReason {
+  claim if succeeds { last Pace.take_turn returned :allowed }
+  claim if fails { rate_limit.wait_for_turn_from failed _ or sleep failed _ }
+
+  // Nothing waits once it has its turn, or the request could arrive after that had stopped
+  // counting.
+  claim before tasks.Tasks.sleep { Pace.take_turn never returned :allowed }
+  claim before tasks.Tasks.wait { Pace.take_turn never returned :allowed }
+
   rate_limit.wait_for_turn_from(request => Pace.handle(request))
+  while Pace.take_turn() is :wait(wait) { sleep(wait) }
+}
+
+fn sleep(wait: Duration) fails tasks.CancelReason {
+  if tasks.sleep(wait) is not :woke { fail tasks.cancel_reason() else :timed_out }
 }

@@ -60,6 +60,7 @@ pub fn fetch_records(ids: [Text]) -> List<Record> fails FetchError
 
   claim before fetch(id) { ids.has(id) and not fetch(id) called }
   claim before grants.Site.send(_, path, _) { is_first_request_for_one_of(ids, path) }
+  claim before grants.Site.send(_, _, _) { last Pace.take_turn returned :allowed }
 
   // A mistyped id is found before any of the rate is spent.
   names = ids.map(id => Name.of(id) else fail FetchError { id, reason: :invalid_id })
@@ -118,7 +119,8 @@ fn fetch(id: Name) -> Record fails FetchError {
 
   claim grants.Site.send.calls.size <= 1
   claim every grants.Site.send(_, path, _) returned _ { path == "/benchmarks/" + id }
-  claim before grants.Site.send(_, _, _) { wait_for_turn returned _ }
+  claim before grants.Site.send(_, _, _) { last Pace.take_turn returned :allowed }
+  claim never uses tasks except [wait_for_turn, grants.send_to_site]
 
   // A redirect that's followed would be a request that took no turn, and one with a longer timeout
   // could arrive after its turn had stopped counting.

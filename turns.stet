@@ -41,11 +41,9 @@ pub fn Turns.new() -> Turns {
 // Gives a turn and counts it, or else says how long to wait. If `now` is earlier than it was in
 // some call before, that call's time is used.
 pub fn Turns.try_take(edit self, now: MonotonicTime) -> Decision {
-  spec at = max(micros_of(now), (old self).latest_time())
-  claim @latest_time() == at
-  claim (result is :allowed) == (still_counting(old @given, at) < 60)
-  claim @given == if result is :allowed { old @given + [at] } else { old @given }
+  claim @has_decided(result, old self, now)
 
+  spec at = max(micros_of(now), @latest_time())
   spec earlier = @window
   decision = @window.try_take(counted_rate, now)
   proof rate_limit.take_keeps_well_formed(earlier, @window, counted_rate, now, 1)
@@ -63,6 +61,21 @@ pub fn Turns.try_take(edit self, now: MonotonicTime) -> Decision {
 
   if decision is :allowed { @given = proof_only(@given + [at]) }
   decision
+}
+
+// A turn is given exactly when there's room for it, and is then counted from that time.
+pub spec fn Turns.has_decided(
+  self,
+  decision: Decision,
+  earlier: Turns,
+  now: MonotonicTime,
+) -> Bool {
+  at = max(micros_of(now), earlier.latest_time())
+  has_room = still_counting(earlier.given, at) < 60
+
+  (decision is :allowed) == has_room
+    and @given == if has_room { earlier.given + [at] } else { earlier.given }
+    and @latest_time() == at
 }
 
 pub spec fn Turns.latest_time(self) -> Int { @window.last_seen_micros() }

@@ -142,3 +142,36 @@ test "requests that are slow to arrive still keep to the rate" {
   expect grants.Site.asked.size == 120
   expect grants.Site.over_rate == 0
 }
+
+// Delays each request on its way to the stand-in, by up to its whole timeout.
+type Uneven {}
+
+Uneven is grants.Site {
+  fn send(self, service: Str, path: Str, request: web.Request) -> grants.Site.send {
+    _ = tasks.sleep(sim.one_of([0s, 3s, 9900ms]))
+    grants.Site.send(service, path, request)
+  }
+}
+
+type Seconds = Int where 0 <= it <= 150
+type CrowdSize = Int where 30 <= it <= 70
+data Crowd { size: CrowdSize, starts_after: Seconds, deadline: Seconds? }
+type Crowds = List<Crowd> where it.size <= 4
+
+test "callers keep to the rate, however they come, give up or are delayed" (crowds: Crowds) {
+  ids = publish(1)
+  with grants.Site = Uneven {} {
+    _ = tasks.map(crowds, crowd => {
+      _ = tasks.sleep(1s * crowd.starts_after)
+      deadline = crowd.deadline.map(seconds => 1s * seconds) else forever
+      tasks.each_index(crowd.size, _ => {
+        _ = tasks.limit_waits(deadline, () => heights_at(ids, observed)) catch e {
+          expect crowd.deadline is not none
+          expect e is FetchError(FetchError { reason: :no_turn(:timed_out) | :no_answer(_), .. })
+        }
+      })
+    })
+  }
+
+  expect grants.Site.over_rate == 0
+}

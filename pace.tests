@@ -1,0 +1,48 @@
+import cores
+import sim
+
+// A Pacer whose limiter lets everything through, as a faulty one might.
+fn lax_pacer() -> Pacer {
+  limiter = rate_limit.Limiter.new(rate_limit.WindowLimit { n: 1000, per: 1ms })
+  Pacer { limiter, turns: Turns.new() }
+}
+
+test "the count of turns holds the rate even if the limiter doesn't" with Pace = lax_pacer() {
+  sim.set_max_delay(0ms)
+  start = Clock.monotonic()
+  waits = tasks.map_index(130, _ => {
+    wait_for_turn()
+    Clock.monotonic() - start
+  })
+
+  expect waits.sorted() == List.filled(60, 0s) + List.filled(60, 70s) + List.filled(10, 140s)
+}
+
+test "a task that the count holds back gives up at its deadline" with Pace = lax_pacer() {
+  for _ in 0..60 { wait_for_turn() }
+  expect tasks.limit_waits(30s, () => wait_for_turn()) fails :timed_out
+  expect Pace.take_turn.calls.count(call => call.result == some(:allowed)) == 60
+}
+
+test "tasks get their turns in the order that they asked" with Pace = Pacer.new() {
+  for _ in 0..60 { wait_for_turn() }
+  start = Clock.monotonic()
+  seconds = tasks.map_index(70, n => {
+    _ = tasks.sleep(100ms * n)
+    wait_for_turn()
+    (Clock.monotonic() - start).seconds()
+  })
+
+  expect seconds == List.filled(60, 70) + List.filled(10, 140)
+}
+
+test "several cores share one count" with Pace = Pacer.new() {
+  for _ in 0..58 { wait_for_turn() }
+  start = Clock.monotonic()
+  is_held = simulate(only: [], () => cores.map([1, 2, 3, 4], _ => {
+    wait_for_turn()
+    Clock.monotonic() - start >= 1m
+  }))
+
+  expect is_held.sorted() == [false, false, true, true]
+}
