@@ -15,6 +15,7 @@ pub const published_rate: rate_limit.WindowLimit = turns.published_rate
 // The fields are private, so that a program can't give it another rate.
 pub type Pacer { limiter: rate_limit.Limiter, turns: Turns }
   claim every method { (old @turns.given).is_prefix_of(@turns.given) }
+  claim every method { @turns.paused_until >= old @turns.paused_until }
 
 // Provide this once, around everything that fetches. Each Pacer has a count of its own.
 pub locked port Pace = Pacer { handle, take_turn, pause }
@@ -36,7 +37,14 @@ fn Pacer.take_turn(edit self) -> rate_limit.Decision {
   @turns.try_take(Clock.monotonic())
 }
 
-fn Pacer.pause(edit self, wait: Duration) { @limiter.pause(wait) }
+fn Pacer.pause(edit self, wait: Duration) {
+  claim any Clock.monotonic() returned now {
+    @turns.paused_until == max(old @turns.paused_until, now + wait)
+  }
+
+  @turns.pause_until(Clock.monotonic() + wait)
+  @limiter.pause(wait)
+}
 
 // Waits until one more request may be sent, and counts it.
 fn wait_for_turn() fails tasks.CancelReason {

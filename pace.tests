@@ -24,6 +24,26 @@ test "a task that the count holds back gives up at its deadline" with Pace = lax
   expect Pace.take_turn.calls.count(call => call.result == some(:allowed)) == 60
 }
 
+test "a pause holds up a task that's already past the limiter" with Pace = lax_pacer() {
+  for _ in 0..60 { wait_for_turn() }
+  start = Clock.monotonic()
+  _ = tasks.all(
+    () => wait_for_turn(),
+    () => {
+      _ = tasks.sleep(1m)
+      Pace.pause(5m)
+    },
+  )
+  expect (Clock.monotonic() - start).seconds() == 360
+}
+
+test "a turn that a pause puts past the deadline is refused at once" with Pace = Pacer.new() {
+  Pace.pause(5m)
+  start = Clock.monotonic()
+  expect tasks.limit_waits(1m, () => wait_for_turn()) fails :timed_out
+  expect (Clock.monotonic() - start).seconds() == 0
+}
+
 test "tasks get their turns in the order that they asked" with Pace = Pacer.new() {
   for _ in 0..60 { wait_for_turn() }
   start = Clock.monotonic()

@@ -117,6 +117,10 @@ fn fetch(id: Name) -> Record fails FetchError {
     if fails and published.id == id { not was_sent(published) }
   }
 
+  // A 429 is never ignored, and only the register can start a pause.
+  claim if was_answered_with(429) { fails FetchError { reason: :busy(_), .. } }
+  claim before Pace.pause(_) { was_answered_with(429) or was_answered_with(503) }
+
   claim grants.Site.send.calls.size <= 1
   claim every grants.Site.send(_, path, _) returned _ { path == "/benchmarks/" + id }
   claim before grants.Site.send(_, _, _) { last Pace.take_turn returned :allowed }
@@ -160,7 +164,7 @@ spec fn is_what_happened(reason: Reason, id: Name) -> Bool {
     :invalid_id => false
     :no_turn(why) => wait_for_turn failed why and grants.Site.send never called
     :unknown => was_answered_with(404)
-    :busy(_) => was_answered_with(429) or was_answered_with(503)
+    :busy(wait) => Pace.pause(wait) called and (was_answered_with(429) or was_answered_with(503))
     :status(status) => was_answered_with(status) and status is not 200 | 404 | 429
     :no_answer(_) => grants.Site.send never returned :ok(:response(_))
     :not_a_line | :bad_record(_) => was_answered_with(200)

@@ -94,10 +94,24 @@ test "a pause that the register asks for holds up the next fetch" {
     (web.reply(503, headers: [("retry-after", "300")]), 5m),
     (web.reply(429, headers: [("retry-after", "soon")]), 1m),
     (web.reply(429), 1m),
+    (web.SendResult.too_large(429, :body), 1m),
+    (web.reply(429, headers: [("retry-after", "9999999")]), 24h),
   )
   expect reason_for(answer) == :busy(wait)
   expect grants.Site.sent.size == 1
   expect seconds_to_fetch(1) == wait.seconds()
+}
+
+test "a pause may be asked for as a date" {
+  until = "Mon, 01 Mar 2027 10:00:00 GMT"
+  expect reason_for(web.reply(503, headers: [("retry-after", until)])) is some(:busy(_))
+  _ = seconds_to_fetch(1)
+  expect "{Clock.now()}".starts_with("2027-03-01T10:00:00")
+}
+
+test "another status starts no pause, even with Retry-After" {
+  expect reason_for(web.reply(500, headers: [("retry-after", "25")])) == :status(500)
+  expect seconds_to_fetch(1) == 0
 }
 
 fn message(reason: Reason) -> Text {

@@ -20,11 +20,15 @@ const counted_rate: WindowLimit = WindowLimit {
 
 pub type Turns {
   window: Window = Window.new(),
+  pub readonly paused_until: MonotonicTime = MonotonicTime.distant_past(),
   pub readonly given: ProofOnly<List<Int>> = proof_only([]),  // The time of every turn so far.
 }
   // No 70 seconds ever have more than 60 turns, and no turn is forgotten.
   claim every start: Int { count_within(@given, start, 70s) <= 60 }
   claim every method { (old @given).is_prefix_of(@given) }
+
+  // No pause is cut short.
+  claim every method { @paused_until >= old @paused_until }
 
   // The window is an exact summary of those turns.
   claim @window.is_well_formed(counted_rate) and every turn in @given { turn <= @latest_time() }
@@ -33,7 +37,8 @@ pub type Turns {
   }
 
 pub fn Turns.new() -> Turns {
-  claim result.given == [] and result.latest_time() == micros_of(MonotonicTime.distant_past())
+  claim result.given == [] and result.paused_until == MonotonicTime.distant_past()
+  claim result.latest_time() == micros_of(MonotonicTime.distant_past())
 
   Turns {}
 }
@@ -42,6 +47,8 @@ pub fn Turns.new() -> Turns {
 // some call before, that call's time is used.
 pub fn Turns.try_take(edit self, now: MonotonicTime) -> Decision {
   claim @has_decided(result, old self, now)
+
+  if now < @paused_until { return :wait(@paused_until - now) }
 
   spec at = max(micros_of(now), @latest_time())
   spec earlier = @window
@@ -63,7 +70,15 @@ pub fn Turns.try_take(edit self, now: MonotonicTime) -> Decision {
   decision
 }
 
-// A turn is given exactly when there's room for it, and is then counted from that time.
+// Gives no turn before this time.
+pub fn Turns.pause_until(edit self, end: MonotonicTime) {
+  claim @paused_until == max(old @paused_until, end)
+  claim @given == old @given and @latest_time() == (old self).latest_time()
+
+  @paused_until = max(@paused_until, end)
+}
+
+// A turn is given exactly when there's room and no pause, and is then counted from that time.
 pub spec fn Turns.has_decided(
   self,
   decision: Decision,
@@ -71,11 +86,12 @@ pub spec fn Turns.has_decided(
   now: MonotonicTime,
 ) -> Bool {
   at = max(micros_of(now), earlier.latest_time())
-  has_room = still_counting(earlier.given, at) < 60
+  is_due = now >= earlier.paused_until and still_counting(earlier.given, at) < 60
 
-  (decision is :allowed) == has_room
-    and @given == if has_room { earlier.given + [at] } else { earlier.given }
-    and @latest_time() == at
+  (decision is :allowed) == is_due
+    and @given == if is_due { earlier.given + [at] } else { earlier.given }
+    and earlier.latest_time() <= @latest_time() <= at
+    and @paused_until == earlier.paused_until
 }
 
 pub spec fn Turns.latest_time(self) -> Int { @window.last_seen_micros() }

@@ -33,3 +33,12 @@ test "a time that goes backward frees no turn" {
   expect turns.take_up_to(60, start - 5m) == 30
   expect turns.take_up_to(60, start + 69s) == 0
 }
+
+test "no turn is given during a pause, which a shorter one doesn't end" {
+  start = Clock.monotonic()
+  var turns = Turns.new()
+  turns.pause_until(start + 5m)
+  turns.pause_until(start + 1m)
+  expect turns.try_take(start + 1m) == :wait(4m)
+  expect turns.take_up_to(100, start + 5m) == 60
+}
