@@ -49,7 +49,8 @@ pub fn heights_at(ids: [Text], observed: Date) -> List<Carried> fails FetchError
 
   claim if fails MixedRealizations(mixed) {
     any fetch_records(_) returned records {
-      not datum.share_a_realization(records)
+      are_records_of(records, ids)
+        and not datum.share_a_realization(records)
         and datum.names_exactly(mixed.ids_by_realization, records)
     }
   }

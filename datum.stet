@@ -44,7 +44,7 @@ pub spec fn share_a_realization(records: [Record]) -> Bool {
   }
 }
 
-// Each benchmark is listed under its own realization, and no other benchmark is listed.
+// Each benchmark is listed under its own realization, and nothing else is listed.
 pub spec fn names_exactly(groups: Map<Name, Set<Name>>, records: [Record]) -> Bool {
   omits_none = every record in records {
     groups.get(record.realization) is some(ids) and ids.has(record.id)
@@ -56,5 +56,9 @@ pub spec fn names_exactly(groups: Map<Name, Set<Name>>, records: [Record]) -> Bo
     }
   }
 
-  omits_none and invents_none
+  has_no_empty_group = every realization, _ in groups {
+    any record in records { record.realization == realization }
+  }
+
+  omits_none and invents_none and has_no_empty_group
 }
