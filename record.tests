@@ -43,6 +43,21 @@ test "a name is 1 to 32 capitals, digits and hyphens" {
   expect Record.parse(sample_with(field, name)) fails :invalid(field)
 }
 
+// The claims use `is_name` too, so they wouldn't notice a slip in it.
+test "a name may have every capital, digit and hyphen, anywhere, and no other character" {
+  allowed = "ABCDEFGHIJKLMNOPQRSTUVWXYZ0123456789-"
+  for code in 0..256 {
+    char = Char.of(u32(code)) else panic("that's a character")
+    for name in ["{char}", "{char}A", "A{char}A", "A{char}"] {
+      expect is_name(name) == allowed.contains("{char}")
+    }
+  }
+}
+
+test "a name may have every length from 1 to 32, and no other" {
+  for size in 0..100 { expect is_name("A".repeat(size)) == (1 <= size <= 32) }
+}
+
 test "an epoch is a real date" {
   epoch = each("", "2011-02-29", "2011-6-15", "2011.45", "2011-06-15T00:00:00Z")
   expect Record.parse(sample_with(:epoch, epoch)) fails :invalid(:epoch)

@@ -18,6 +18,13 @@ test "a record is fetched by one GET of its id" {
     == ["benchmark-register GET /benchmarks/HV1041"]
 }
 
+test "the longest record is fetched whole" {
+  id = "A".repeat(32)
+  longest = "{id} {id} 9999-12-31 -99999999999 99999999999 -999999999 999999999"
+  grants.Site.replies.push(web.reply(200, "{longest}\n"))
+  expect fetch_records([id])[0].line() == longest
+}
+
 test "a 404 means that there's no such benchmark" {
   expect reason_for(web.reply(404, "<h1>Not found</h1>")) == :unknown
 }
