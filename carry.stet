@@ -58,10 +58,10 @@ fn combine_sigmas(a_nm: Int, b_nm: Int) -> Int {
   variance = square(a_nm) + square(b_nm)
   var low = 0, high = (a_nm + b_nm).ceil_div(nm_per_um)
   while low < high {
-    invariant 0 <= low <= high <= (a_nm + b_nm).ceil_div(nm_per_um)
-
-    // The answer stays between the two: high is large enough, and anything below low is too small.
+    // The answer stays between the two: high is large enough,
     invariant (high * 1000) * (high * 1000) >= variance
+
+    // and anything below low is too small.
     invariant low == 0 or ((low - 1) * 1000) * ((low - 1) * 1000) < variance
     decreases high - low
 

@@ -207,9 +207,7 @@ fn read_answer(id: Name, sent: web.SendResult) -> Record fails Reason {
     fail :bad_record(problem)
   }
 
-  prove every wanted: Record { wanted.line() != line or wanted == published } by {
-    record.line_parses_back(wanted)
-  }
+  prove every wanted: Record { wanted.line() != line or wanted == published }
 
   if published.id != id { fail :wrong_benchmark(published.id) }
   published

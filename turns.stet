@@ -61,6 +61,7 @@ pub fn Turns.try_take(edit self, now: MonotonicTime) -> Decision {
     rate_limit.take_counts_once(earlier, @window, counted_rate, now, 1, time)
   }
 
+  // Any 70 seconds that hold this moment hold only turns that are still counting.
   prove every start: Int {
     not (start <= at < start + 70s.micros())
       or count_within(@given, start, 70s) <= still_counting(@given, at)
