@@ -62,6 +62,9 @@ pub fn fetch_records(ids: [Text]) -> List<Record> fails FetchError
   claim before grants.Site.send(_, path, _) { is_first_request_for_one_of(ids, path) }
   claim before grants.Site.send(_, _, _) { last Pace.take_turn returned :allowed }
 
+  // It sets no deadline of its own, which would refuse a long request.
+  claim never uses tasks except [fetch]
+
   // A mistyped id is found before any of the rate is spent.
   names = ids.map(id => Name.of(id) else fail FetchError { id, reason: :invalid_id })
 
