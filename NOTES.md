@@ -16,6 +16,7 @@
 5. A register record that I parse and write back is the same text.
 6. No benchmark is fetched twice in one of my requests.
 7. My program stays within the register's request rate, however many of its tasks are asking.
+8. My request fails with `FetchError` only if an id is invalid or a fetch failed, and the error names that id.
 
 ## Other rules
 - Nothing is kept between requests, so a later one sees a revised record.
@@ -24,4 +25,4 @@
 - Benchmarks are fetched one at a time, in order. The first that fails ends the request, even if those before it already mix realizations.
 - A 429, or a 503 with Retry-After, fails the request as `:busy`, and holds up every task's next fetch for that time. That's a minute if a 429 gives none, and a day at most.
 - A request waits as long as its turn takes, unless its task has a deadline. If the turn would come too late, it fails as `:no_turn`.
-- Redirects aren't followed.
+- Redirects aren't followed, since each would be a request that took no turn. One fails the request as `:status`.

@@ -80,10 +80,32 @@ demo/main.stet prints heights, and demo/register is a sample register that any f
 A number has no plus sign or leading zeros, and a sigma isn't negative. The register allows 60 requests in any minute, and answers 429 beyond that. The package waits for its turn, and counts each request for 70 seconds, since one can take 10 to arrive. Separate processes don't share a count.
 
 ## What's proved
+**Heights**
 - An answer never mixes realizations. Once its records are fetched, a request is refused for that only if they do mix, and the refusal lists exactly its benchmarks, each under its own realization.
 - Each height and uncertainty follows the formulas above, for every record and day, without overflow. Carrying never reduces an uncertainty, or moves a benchmark against its rate as time goes on.
 - An answer has one height for each id, in order, carried from a record that the register sent for that id.
 - A line that parses is written back as the same text, and every record's line parses back to that record. For the four numbers, the parser checks the spelling on every call.
-- A request fetches no benchmark twice, and each fetch calls the lent register at most once, after waiting for a turn.
 
-These are only tested: that the turns keep to the rate, even with several tasks and slow requests; pausing when the register asks; the path that's requested; that a good answer is accepted, and which `reason` a bad one gets; the messages; and the stand-in.
+**Fetching**, by `heights_at` or `fetch_records`
+- A request asks the lent register only for `GET /benchmarks/ID` of its own ids, and never twice for one. It asks that no redirect be followed.
+- It fails with `FetchError` only if an id is invalid or a fetch failed, and the error names that id. Nothing is sent if any id is invalid, or after a fetch has failed.
+- A fetch fails only if its wait for a turn failed, or it tried the register and wasn't sent that benchmark's record. Its `reason` fits the status that came, so `:unknown` always means a 404. Which reason a bad 200 gets is only tested.
+
+**The rate**
+- Each request to the register takes a turn of its own from your Pacer. The package doesn't wait between the turn and the sending, and sets a timeout of 10 seconds at most.
+- A Pacer never gives more than 60 turns in any 70 seconds, however many tasks ask. So the register never sees more than 60 of its requests in a minute, if each arrives within 10 seconds of its turn.
+- A 429 always pauses the Pacer, and it gives no turn during a pause. How long the pause is, and that a 503 with Retry-After starts one, are only tested.
+
+### Where the proofs stop
+- They take std's own claims as given, and end at the `grants.Site` that you lend. A provider that retries, follows redirects or holds a request past its timeout can break the rules above. test/demo.sh tests that `grants.allow` follows no redirect.
+- Nothing can promise that a request arrives within 10 seconds, since the process may be suspended, or the network may deliver one that has timed out. The monotonic clock is taken never to go backward.
+- The count is one Pacer's. Making just one is up to you.
+
+### Only tested
+- That a waiting task gets its turn as soon as it's due and in order, and gives up only for a deadline or a cancel.
+- Which ids and names are valid, and the limits of a record's numbers. The claims share those definitions with the code.
+- That the longest record is within the size that a fetch accepts, and the text of the messages.
+- The stand-in, including its rate, which is tested at its edges and against a plain count.
+- The demo, and the two examples above. The first of those is only compiled.
+
+slow/rate.sh checks the rate over real HTTP, by the real clock. It takes two and a half minutes, so `stet test --scripts` leaves it out.
