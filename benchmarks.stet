@@ -58,6 +58,7 @@ pub fn heights_at(ids: [Text], observed: Date) -> List<Carried> fails FetchError
   claim if fails FetchError(error) { is_to_blame(error, ids) }
 
   claim fetch_records.calls.size <= 1
+  claim before fetch_records(asked) { asked == ids }
   claim before grants.Site.send(_, path, _) { is_first_request_for_one_of(ids, path) }
   claim before grants.Site.send(_, _, _) { last Pace.take_turn returned :allowed }
   claim never uses tasks except [fetch_records]
