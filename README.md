@@ -99,7 +99,7 @@ A number has no plus sign or leading zeros, and a sigma isn't negative. The regi
 ### Where the proofs stop
 - They take std's own claims as given, and end at the `grants.Site` that you lend. A provider that retries, follows redirects or holds a request past its timeout can break the rules above. test/demo.sh tests that `grants.allow` follows no redirect.
 - Nothing can promise that a request arrives within 10 seconds, since the process may be suspended, or the network may deliver one that has timed out. The monotonic clock is taken never to go backward.
-- The count is one Pacer's. Making just one is up to you.
+- The count is one Pacer's. It can't be copied, but calling `Pacer.new` just once is up to you.
 
 ### Only tested
 - That a waiting task gets its turn as soon as it's due and in order, and gives up only for a deadline or a cancel.

@@ -12,8 +12,9 @@ import ./turns { Turns, request_timeout }
 
 pub const published_rate: rate_limit.WindowLimit = turns.published_rate
 
-// The fields are private, so that a program can't give it another rate.
-pub type Pacer { limiter: rate_limit.Limiter, turns: Turns }
+// The fields are private, so that a program can't give it another rate. It's unique, since a copy
+// would have a count of its own.
+pub unique type Pacer { limiter: rate_limit.Limiter, turns: Turns }
   claim every method { (old @turns.given).is_prefix_of(@turns.given) }
   claim every method { @turns.paused_until >= old @turns.paused_until }
 
