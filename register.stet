@@ -139,6 +139,10 @@ fn fetch(id: Name) -> Record fails FetchError {
       and timeout <= 10s
   }
 
+  // A request that's sent again would fetch its benchmark twice, and take no turn. An HTTP client
+  // may repeat any GET that doesn't forbid it.
+  claim before grants.Site.send(_, _, request) { request.effect is :once }
+
   // The register gets all of that time, unless the task's own deadline comes first.
   claim before grants.send_to_site(_, _, request) { request.timeout == some(10s) }
 
