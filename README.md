@@ -87,7 +87,7 @@ A number has no plus sign or leading zeros, and a sigma isn't negative. The regi
 - A line that parses is written back as the same text, and every record's line parses back to that record. For the four numbers, the parser checks the spelling on every call.
 
 **Fetching**, by `heights_at` or `fetch_records`
-- A request asks the lent register only for `GET /benchmarks/ID` of its own ids, and never twice for one. It asks that no redirect be followed.
+- A request asks the lent register only for `GET /benchmarks/ID` of its own ids, and never twice for one. It asks that no redirect be followed, and that nothing be sent again.
 - It fails with `FetchError` only if an id is invalid or a fetch failed, and the error names that id. Nothing is sent if any id is invalid, or after a fetch has failed.
 - A fetch fails only if its wait for a turn failed, or it tried the register and wasn't sent that benchmark's record. Its `reason` fits the status that came, so `:unknown` always means a 404. Which reason a bad 200 gets is only tested.
 
@@ -97,7 +97,7 @@ A number has no plus sign or leading zeros, and a sigma isn't negative. The regi
 - A 429 always pauses the Pacer, and it gives no turn during a pause. How long the pause is, and that a 503 with Retry-After starts one, are only tested.
 
 ### Where the proofs stop
-- They take std's own claims as given, and end at the `grants.Site` that you lend. A provider that retries, follows redirects or holds a request past its timeout can break the rules above. test/demo.sh tests that `grants.allow` follows no redirect.
+- They take std's own claims as given, and end at the `grants.Site` that you lend. A provider that retries or follows redirects anyway, or holds a request past its timeout, can break the rules above. test/demo.sh tests that `grants.allow` follows no redirect.
 - Nothing can promise that a request arrives within 10 seconds, since the process may be suspended, or the network may deliver one that has timed out. The monotonic clock is taken never to go backward.
 - The count is one Pacer's. It can't be copied, but calling `Pacer.new` just once is up to you.
 

@@ -147,7 +147,7 @@ fn fetch(id: Name) -> Record fails FetchError {
   claim before grants.send_to_site(_, _, request) { request.timeout == some(10s) }
 
   wait_for_turn() catch why { fail FetchError { id, reason: :no_turn(why) } }
-  request = web.Request { timeout: request_timeout }
+  request = web.Request { timeout: request_timeout, effect: :once }
   sent = grants.send_to_site(service, path_of(id), request)
   if requested_pause(sent, Clock.now()) is some(wait) {
     Pace.pause(wait)
