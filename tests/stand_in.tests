@@ -143,6 +143,28 @@ test "requests that are slow to arrive still keep to the rate" {
   expect grants.Site.over_rate == 0
 }
 
+// Holds each request until the period that it came in is over, as a client does whose own
+// `max_rate` is used up. The request's timeout only starts after that.
+type Holding { since: MonotonicTime, period: Duration }
+
+Holding is grants.Site {
+  fn send(self, service: Str, path: Str, request: web.Request) -> grants.Site.send {
+    waited = (Clock.monotonic() - @since).ms() % @period.ms()
+    _ = tasks.sleep(@period - 1ms * waited)
+    grants.Site.send(service, path, request)
+  }
+}
+
+test "requests that the lent client holds back don't arrive with later ones" {
+  ids = publish(1)
+  with grants.Site = Holding { since: Clock.monotonic(), period: 100s } {
+    _ = tasks.map_index(120, _ => heights_at(ids, observed))
+  }
+
+  expect grants.Site.asked.size == 120
+  expect grants.Site.over_rate == 0
+}
+
 // Delays each request on its way to the stand-in, by up to its whole timeout.
 type Uneven {}
 
