@@ -180,19 +180,32 @@ type CrowdSize = Int where 30 <= it <= 70
 data Crowd { size: CrowdSize, starts_after: Seconds, deadline: Seconds? }
 type Crowds = List<Crowd> where it.size <= 4
 
+// Each caller asks for one benchmark, and may fail only if it has a deadline.
+fn ask_in_crowds(ids: [Text], crowds: Crowds) {
+  _ = tasks.map(crowds, crowd => {
+    _ = tasks.sleep(1s * crowd.starts_after)
+    deadline = crowd.deadline.map(seconds => 1s * seconds) else forever
+    tasks.each_index(crowd.size, _ => {
+      _ = tasks.limit_waits(deadline, () => heights_at(ids, observed)) catch e {
+        expect crowd.deadline is not none
+        expect e is FetchError(FetchError { reason: :no_turn(:timed_out) | :no_answer(_), .. })
+      }
+    })
+  })
+}
+
 test "callers keep to the rate, however they come, give up or are delayed" (crowds: Crowds) {
   ids = publish(1)
-  with grants.Site = Uneven {} {
-    _ = tasks.map(crowds, crowd => {
-      _ = tasks.sleep(1s * crowd.starts_after)
-      deadline = crowd.deadline.map(seconds => 1s * seconds) else forever
-      tasks.each_index(crowd.size, _ => {
-        _ = tasks.limit_waits(deadline, () => heights_at(ids, observed)) catch e {
-          expect crowd.deadline is not none
-          expect e is FetchError(FetchError { reason: :no_turn(:timed_out) | :no_answer(_), .. })
-        }
-      })
-    })
+  with grants.Site = Uneven {} { ask_in_crowds(ids, crowds) }
+  expect grants.Site.over_rate == 0
+}
+
+type Period = Int where 1 <= it <= 400
+
+test "callers keep to the rate, however long they're held back" (crowds: Crowds, seconds: Period) {
+  ids = publish(1)
+  with grants.Site = Holding { since: Clock.monotonic(), period: 1s * seconds } {
+    with grants.Site = Uneven {} { ask_in_crowds(ids, crowds) }
   }
 
   expect grants.Site.over_rate == 0
