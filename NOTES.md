@@ -25,4 +25,5 @@
 - Benchmarks are fetched one at a time, in order. The first that fails ends the request, even if those before it already mix realizations.
 - A 429, or a 503 with Retry-After, fails the request as `:busy`, and holds up every task's next fetch for that time. That's a minute if a 429 gives none, and a day at most.
 - A request waits as long as its turn takes, unless its task has a deadline. If the turn would come too late, it fails as `:no_turn`.
+- While 60 calls are still going, no other request gets a turn, however long the lent client holds them back.
 - Redirects aren't followed, since each would be a request that took no turn. One fails the request as `:status`.

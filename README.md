@@ -77,7 +77,7 @@ demo/main.stet prints heights, and demo/register is a sample register that any f
 | Height, its sigma | Micrometres, in up to 11 digits |
 | Rate, its sigma | Nanometres a day, in up to 9 digits. Sinking is negative, so -13690 is about 5 mm down a year |
 
-A number has no plus sign or leading zeros, and a sigma isn't negative. The register allows 60 requests in any minute, and answers 429 beyond that. The package waits for its turn, and counts each request for 70 seconds, since one can take 10 to arrive. Separate processes don't share a count.
+A number has no plus sign or leading zeros, and a sigma isn't negative. The register allows 60 requests in any minute, and answers 429 beyond that. The package waits for its turn. It counts each request until a minute after its call ends, and for 70 seconds at least, since one that's given up on can take 10 to arrive. Separate processes don't share a count.
 
 ## What's proved
 **Heights**
@@ -92,17 +92,19 @@ A number has no plus sign or leading zeros, and a sigma isn't negative. The regi
 - A fetch fails only if its wait for a turn failed, or it tried the register and wasn't sent that benchmark's record. Its `reason` fits the status that came, so `:unknown` always means a 404. Which reason a bad 200 gets is only tested.
 
 **The rate**
-- Each request to the register takes a turn of its own from your Pacer. The package doesn't wait between the turn and the sending, and sets a timeout of 10 seconds at most.
-- A Pacer never gives more than 60 turns in any 70 seconds, however many tasks ask. So the register never sees more than 60 of its requests in a minute, if each arrives within 10 seconds of its turn.
+- Each request to the register takes a turn of its own from your Pacer, and holds it until its call ends. The package doesn't wait between the turn and the sending, and sets a timeout of 10 seconds at most.
+- The register never sees more than 60 of a Pacer's requests in a minute, however many tasks ask, if each arrives either before its call ends or within 10 seconds of its turn. That covers every request that's answered, however long your client held it back.
+- A Pacer never gives more than 60 turns in any 70 seconds.
 - A 429 always pauses the Pacer, and it gives no turn during a pause. How long the pause is, and that a 503 with Retry-After starts one, are only tested.
 
 ### Where the proofs stop
-- They take std's own claims as given, and end at the `grants.Site` that you lend. A provider that retries or follows redirects anyway, or holds a request past its timeout, can break the rules above. test/demo.sh tests that `grants.allow` follows no redirect.
-- Nothing can promise that a request arrives within 10 seconds, since the process may be suspended, or the network may deliver one that has timed out. The monotonic clock is taken never to go backward.
+- They take std's own claims as given, and end at the `grants.Site` that you lend. A provider that retries or follows redirects anyway can break the rules above. test/demo.sh tests that `grants.allow` follows no redirect.
+- Nothing can promise when a request arrives if its call got no answer, since the network may deliver it later. The monotonic clock is taken never to go backward.
 - The count is one Pacer's. It can't be copied, but calling `Pacer.new` just once is up to you.
 
 ### Only tested
-- That a waiting task gets its turn as soon as it's due and in order, and gives up only for a deadline or a cancel.
+- That a waiting task gets its turn as soon as it's due, and gives up only for a deadline or a cancel. Turns are in order too, except behind calls that last over 10 seconds.
+- That a task that's stopped by a panic gives its turn back.
 - Which ids and names are valid, and the limits of a record's numbers. The claims share those definitions with the code.
 - That the longest record is within the size that a fetch accepts, and the text of the messages.
 - The stand-in, including its rate, which is tested at its edges and against a plain count.

@@ -60,7 +60,7 @@ pub fn heights_at(ids: [Text], observed: Date) -> List<Carried> fails FetchError
   claim fetch_records.calls.size <= 1
   claim before fetch_records(asked) { asked == ids }
   claim before grants.Site.send(_, path, _) { is_first_request_for_one_of(ids, path) }
-  claim before grants.Site.send(_, _, _) { last Pace.take_turn returned :allowed }
+  claim before grants.Site.send(_, _, _) { last Pace.take_turn returned :allowed(_) }
   claim never uses tasks except [fetch_records]
 
   carry_all(fetch_records(ids), observed)

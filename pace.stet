@@ -1,8 +1,8 @@
 // Keeps all of a program's requests within the register's published rate.
 //
 // The limiter lines up the tasks that are waiting, and wakes each when its turn is due. It has no
-// claims, so `Turns`, which is proved, has the last word. They count alike, and differ only by the
-// moment that passes between asking one and asking the other.
+// claims, so `Turns`, which is proved, has the last word. They count alike, except that only
+// `Turns` goes on counting a request whose call outlasts its timeout.
 
 part of benchmarks
 
@@ -10,16 +10,23 @@ import rate_limit { micros_of }
 import tasks
 import ./turns { Turns, request_timeout }
 
+// What `Pace.take_turn` returns. A program has no need to call that itself.
+pub type Decision = turns.Decision
+
 pub const published_rate: rate_limit.WindowLimit = turns.published_rate
 
 // The fields are private, so that a program can't give it another rate. It's unique, since a copy
 // would have a count of its own.
 pub unique type Pacer { limiter: rate_limit.Limiter, turns: Turns }
-  claim every method { (old @turns.given).is_prefix_of(@turns.given) }
+  claim every method { turns.keeps_turns(old @turns.given, @turns.given) }
   claim every method { @turns.paused_until >= old @turns.paused_until }
 
 // Provide this once, around everything that fetches. Each Pacer has a count of its own.
-pub locked port Pace = Pacer { handle, take_turn, pause }
+pub locked port Pace = Pacer { handle, take_turn, end_turn, pause }
+
+// Hold this for as long as its request's call lasts. The turn ends when it's dropped, even if
+// that's because its task was stopped.
+unique type HeldTurn { number: Int } cleanup Pace.end_turn(number)
 
 pub fn Pacer.new() -> Pacer uses tasks {
   // The register counts a request when it arrives, which may be any time before its timeout.
@@ -32,10 +39,16 @@ fn Pacer.handle(edit self, request: rate_limit.Request) -> rate_limit.Response {
 }
 
 // The clock is read under the lock, so the turns of all cores are in order.
-fn Pacer.take_turn(edit self) -> rate_limit.Decision {
+fn Pacer.take_turn(edit self) -> Decision {
   claim any Clock.monotonic() returned now { @turns.has_decided(result, old @turns, now) }
 
   @turns.try_take(Clock.monotonic())
+}
+
+fn Pacer.end_turn(edit self, number: Int) {
+  claim any Clock.monotonic() returned now { @turns.has_ended(number, old @turns, now) }
+
+  @turns.end(number, Clock.monotonic())
 }
 
 fn Pacer.pause(edit self, wait: Duration) {
@@ -48,17 +61,25 @@ fn Pacer.pause(edit self, wait: Duration) {
 }
 
 // Waits until one more request may be sent, and counts it.
-fn wait_for_turn() fails tasks.CancelReason {
-  claim if succeeds { last Pace.take_turn returned :allowed }
+fn wait_for_turn() -> HeldTurn fails tasks.CancelReason {
+  claim if succeeds {
+    last Pace.take_turn returned :allowed(number) and number == result.number
+  }
+
   claim if fails { rate_limit.wait_for_turn_from failed _ or sleep failed _ }
 
   // Nothing waits once it has its turn, or the request could arrive after that had stopped
   // counting.
-  claim before tasks.Tasks.sleep { Pace.take_turn never returned :allowed }
-  claim before tasks.Tasks.wait { Pace.take_turn never returned :allowed }
+  claim before tasks.Tasks.sleep { Pace.take_turn never returned :allowed(_) }
+  claim before tasks.Tasks.wait { Pace.take_turn never returned :allowed(_) }
 
   rate_limit.wait_for_turn_from(request => Pace.handle(request))
-  while Pace.take_turn() is :wait(wait) { sleep(wait) }
+  loop {
+    match Pace.take_turn() {
+      :allowed(number) => return HeldTurn { number }
+      :wait(wait) => sleep(wait)
+    }
+  }
 }
 
 fn sleep(wait: Duration) fails tasks.CancelReason {

@@ -11,7 +11,7 @@ test "the count of turns holds the rate even if the limiter doesn't" with Pace =
   sim.set_max_delay(0ms)
   start = Clock.monotonic()
   waits = tasks.map_index(130, _ => {
-    wait_for_turn()
+    _ = wait_for_turn()
     Clock.monotonic() - start
   })
 
@@ -19,16 +19,16 @@ test "the count of turns holds the rate even if the limiter doesn't" with Pace =
 }
 
 test "a task that the count holds back gives up at its deadline" with Pace = lax_pacer() {
-  for _ in 0..60 { wait_for_turn() }
-  expect tasks.limit_waits(30s, () => wait_for_turn()) fails :timed_out
-  expect Pace.take_turn.calls.count(call => call.result == some(:allowed)) == 60
+  for _ in 0..60 { _ = wait_for_turn() }
+  expect tasks.limit_waits(30s, () => { _ = wait_for_turn() }) fails :timed_out
+  expect Pace.take_turn.calls.count(call => call.result is some(:allowed(_))) == 60
 }
 
 test "a pause holds up a task that's already past the limiter" with Pace = lax_pacer() {
-  for _ in 0..60 { wait_for_turn() }
+  for _ in 0..60 { _ = wait_for_turn() }
   start = Clock.monotonic()
   _ = tasks.all(
-    () => wait_for_turn(),
+    () => { _ = wait_for_turn() },
     () => {
       _ = tasks.sleep(1m)
       Pace.pause(5m)
@@ -40,16 +40,16 @@ test "a pause holds up a task that's already past the limiter" with Pace = lax_p
 test "a turn that a pause puts past the deadline is refused at once" with Pace = Pacer.new() {
   Pace.pause(5m)
   start = Clock.monotonic()
-  expect tasks.limit_waits(1m, () => wait_for_turn()) fails :timed_out
+  expect tasks.limit_waits(1m, () => { _ = wait_for_turn() }) fails :timed_out
   expect (Clock.monotonic() - start).seconds() == 0
 }
 
 test "tasks get their turns in the order that they asked" with Pace = Pacer.new() {
-  for _ in 0..60 { wait_for_turn() }
+  for _ in 0..60 { _ = wait_for_turn() }
   start = Clock.monotonic()
   seconds = tasks.map_index(70, n => {
     _ = tasks.sleep(100ms * n)
-    wait_for_turn()
+    _ = wait_for_turn()
     (Clock.monotonic() - start).seconds()
   })
 
@@ -57,12 +57,26 @@ test "tasks get their turns in the order that they asked" with Pace = Pacer.new(
 }
 
 test "several cores share one count" with Pace = Pacer.new() {
-  for _ in 0..58 { wait_for_turn() }
+  for _ in 0..58 { _ = wait_for_turn() }
   start = Clock.monotonic()
   is_held = simulate(only: [], () => cores.map([1, 2, 3, 4], _ => {
-    wait_for_turn()
+    _ = wait_for_turn()
     Clock.monotonic() - start >= 1m
   }))
 
   expect is_held.sorted() == [false, false, true, true]
+}
+
+test "a task that's stopped while it holds a turn doesn't keep it" with Pace = Pacer.new() {
+  sim.allow_panics(60)
+  for _ in 0..60 {
+    expect tasks.isolated(() => {
+      turn = wait_for_turn()
+      if turn.number >= 0 { panic("the provider has a bug") }
+    }) fails _
+  }
+
+  start = Clock.monotonic()
+  _ = tasks.limit_waits(5m, () => wait_for_turn())
+  expect (Clock.monotonic() - start).seconds() <= 70
 }

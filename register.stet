@@ -60,7 +60,7 @@ pub fn fetch_records(ids: [Text]) -> List<Record> fails FetchError
 
   claim before fetch(id) { ids.has(id) and not fetch(id) called }
   claim before grants.Site.send(_, path, _) { is_first_request_for_one_of(ids, path) }
-  claim before grants.Site.send(_, _, _) { last Pace.take_turn returned :allowed }
+  claim before grants.Site.send(_, _, _) { last Pace.take_turn returned :allowed(_) }
 
   // It sets no deadline of its own, which would refuse a long request.
   claim never uses tasks except [fetch]
@@ -126,8 +126,15 @@ fn fetch(id: Name) -> Record fails FetchError {
 
   claim grants.Site.send.calls.size <= 1
   claim every grants.Site.send(_, path, _) returned _ { path == "/benchmarks/" + id }
-  claim before grants.Site.send(_, _, _) { last Pace.take_turn returned :allowed }
+  claim before grants.Site.send(_, _, _) { last Pace.take_turn returned :allowed(_) }
   claim never uses tasks except [wait_for_turn, grants.send_to_site]
+
+  // It holds its turn while it sends, and ends that turn and no other.
+  claim before grants.Site.send(_, _, _) { Pace.end_turn never called }
+  claim after Pace.take_turn() returned :allowed(number) { Pace.end_turn(number) called }
+  claim every number: Int {
+    Pace.end_turn(number) never returned _ or Pace.take_turn returned :allowed(number)
+  }
 
   // A redirect that's followed would be a request that took no turn, and one with a longer timeout
   // could arrive after its turn had stopped counting.
@@ -146,9 +153,11 @@ fn fetch(id: Name) -> Record fails FetchError {
   // The register gets all of that time, unless the task's own deadline comes first.
   claim before grants.send_to_site(_, _, request) { request.timeout == some(10s) }
 
-  wait_for_turn() catch why { fail FetchError { id, reason: :no_turn(why) } }
+  turn = wait_for_turn() catch why { fail FetchError { id, reason: :no_turn(why) } }
   request = web.Request { timeout: request_timeout, effect: :once }
   sent = grants.send_to_site(service, path_of(id), request)
+  _ = take turn
+
   if requested_pause(sent, Clock.now()) is some(wait) {
     Pace.pause(wait)
     fail FetchError { id, reason: :busy(wait) }

@@ -1,44 +1,49 @@
 // Counts the turns that have been given, and decides whether there's room for one more.
 //
+// The register counts a request for a minute from when it arrives. That may be any time until its
+// call ends, since the program's client can hold it back. One that's given up on may still be on
+// its way, until its timeout. So a turn counts until a minute after both of those.
+//
 // The claims spell out their own numbers, so that they'd catch a slip in the constants. Their times
 // are in microseconds.
 
 must only panic explicitly
 
-import rate_limit { Decision, Window, WindowLimit, micros_of }
+import rate_limit { WindowLimit, micros_of }
 
 pub const published_rate: WindowLimit = WindowLimit { n: 60, per: 1m }
 
 // How long a request may take, including the time to connect.
 pub const request_timeout = 10s
 
-// The register counts a request when it arrives, which may be any time before its timeout.
-const counted_rate: WindowLimit = WindowLimit {
-  ..published_rate,
-  per: published_rate.per + request_timeout,
-}
+pub data Turn { number: Int, given_at: MonotonicTime, ended_at: MonotonicTime? = none }
+
+// A turn's number, or else the least time until there could be room for one.
+pub type Decision = allowed(Int) | wait(Duration)
 
 pub type Turns {
-  window: Window = Window.new(),
+  counting: List<Turn> = [],
+  next_number: Int = 0,
+  pub readonly latest: MonotonicTime = MonotonicTime.distant_past(),
   pub readonly paused_until: MonotonicTime = MonotonicTime.distant_past(),
-  pub readonly given: ProofOnly<List<Int>> = proof_only([]),  // The time of every turn so far.
+  pub readonly given: ProofOnly<List<Turn>> = proof_only([]),  // Every turn so far.
 }
-  // No 70 seconds ever have more than 60 turns, and no turn is forgotten.
-  claim every start: Int { count_within(@given, start, 70s) <= 60 }
-  claim every method { (old @given).is_prefix_of(@given) }
+  // No minute could ever have the requests of more than 60 turns, and no turn is forgotten.
+  claim every start: Int {
+    @given.count(turn => may_arrive_in_minute(turn, start)) <= 60
+  }
+  claim every method { keeps_turns(old @given, @given) }
 
   // No pause is cut short.
   claim every method { @paused_until >= old @paused_until }
 
-  // The window is an exact summary of those turns.
-  claim @window.is_well_formed(counted_rate) and every turn in @given { turn <= @latest_time() }
-  claim every now: Int {
-    now < @latest_time() or @window.used_at(counted_rate, now) == still_counting(@given, now)
-  }
+  // The other fields are an exact summary of those turns.
+  claim @counting == still_counting(@given, @latest)
+  claim @next_number == @given.size and every at, turn in @given { turn.number == at }
 
 pub fn Turns.new() -> Turns {
   claim result.given == [] and result.paused_until == MonotonicTime.distant_past()
-  claim result.latest_time() == micros_of(MonotonicTime.distant_past())
+  claim result.latest == MonotonicTime.distant_past()
 
   Turns {}
 }
@@ -48,35 +53,48 @@ pub fn Turns.new() -> Turns {
 pub fn Turns.try_take(edit self, now: MonotonicTime) -> Decision {
   claim @has_decided(result, old self, now)
 
+  at = max(now, @latest)
+  proof counting_drops_the_expired(@given, @latest, at)
+  @latest = at
+  @counting.retain(turn => turn.time_left(at) > 0s)
+
   if now < @paused_until { return :wait(@paused_until - now) }
-
-  spec at = max(micros_of(now), @latest_time())
-  spec earlier = @window
-  decision = @window.try_take(counted_rate, now)
-  proof rate_limit.take_keeps_well_formed(earlier, @window, counted_rate, now, 1)
-  spec taken = Int(decision is :allowed)
-  prove every time: Int {
-    @window.has_counted_take(earlier, counted_rate, micros_of(now), taken, time)
-  } by {
-    rate_limit.take_counts_once(earlier, @window, counted_rate, now, 1, time)
+  if @counting.size >= published_rate.n {
+    return :wait(@counting.map(turn => turn.time_left(at)).min() else never)
   }
 
-  // Any 70 seconds that hold this moment hold only turns that are still counting.
-  prove every start: Int {
-    not (start <= at < start + 70s.micros())
-      or count_within(@given, start, 70s) <= still_counting(@given, at)
-  }
+  turn = Turn { number: @next_number, given_at: at }
+  @next_number += 1
+  @counting.push(turn)
+  @given = proof_only(@given + [turn])
+  :allowed(turn.number)
+}
 
-  if decision is :allowed { @given = proof_only(@given + [at]) }
-  decision
+// Notes that this turn's call has ended. Saying so again changes nothing.
+pub fn Turns.end(edit self, number: Int, now: MonotonicTime) {
+  claim @has_ended(number, old self, now)
+
+  at = max(now, @latest)
+  @counting = @counting.map(turn => turn.after_end_of(number, at))
+  @given = proof_only(@given.map(turn => turn.after_end_of(number, at)))
 }
 
 // Gives no turn before this time.
 pub fn Turns.pause_until(edit self, end: MonotonicTime) {
   claim @paused_until == max(old @paused_until, end)
-  claim @given == old @given and @latest_time() == (old self).latest_time()
+  claim @given == old @given and @latest == old @latest
 
   @paused_until = max(@paused_until, end)
+}
+
+// How much longer the turn counts. If its call hasn't ended, this is the least that it could be.
+fn Turn.time_left(self, now: MonotonicTime) -> Duration {
+  ended_at = @ended_at else now
+  published_rate.per + max(request_timeout + (@given_at - now), ended_at - now)
+}
+
+fn Turn.after_end_of(self, number: Int, now: MonotonicTime) -> Turn {
+  if @number == number and @ended_at is none { Turn { ..self, ended_at: now } } else { self }
 }
 
 // A turn is given exactly when there's room and no pause, and is then counted from that time.
@@ -86,39 +104,94 @@ pub spec fn Turns.has_decided(
   earlier: Turns,
   now: MonotonicTime,
 ) -> Bool {
-  at = max(micros_of(now), earlier.latest_time())
-  is_due = now >= earlier.paused_until and still_counting(earlier.given, at) < 60
+  is_due = now >= earlier.paused_until and still_counting(earlier.given, @latest).size < 60
+  is_counted = if decision is :allowed(number) {
+    number == earlier.given.size and @given == earlier.given + [Turn { number, given_at: @latest }]
+  } else {
+    @given == earlier.given
+  }
 
-  (decision is :allowed) == is_due
-    and @given == if is_due { earlier.given + [at] } else { earlier.given }
-    and earlier.latest_time() <= @latest_time() <= at
+  (decision is :allowed(_)) == is_due
+    and is_counted
+    and @latest == max(now, earlier.latest)
     and @paused_until == earlier.paused_until
 }
 
-pub spec fn Turns.latest_time(self) -> Int { @window.last_seen_micros() }
+// Only the turn with this number is ended, and not before now.
+pub spec fn Turns.has_ended(self, number: Int, earlier: Turns, now: MonotonicTime) -> Bool {
+  @given.size == earlier.given.size
+    and @latest == earlier.latest
+    and @paused_until == earlier.paused_until
+    and every at, turn in earlier.given {
+      if at == number and turn.ended_at is none {
+        @given[at] == Turn { ..turn, ended_at: max(now, @latest) }
+      } else {
+        @given[at] == turn
+      }
+    }
+}
 
-spec fn still_counting(turns: [Int], now: Int) -> Int {
-  turns.count(turn => now - turn < 70s.micros())
+pub spec fn keeps_turns(earlier: [Turn], later: [Turn]) -> Bool {
+  earlier.size <= later.size and every at, turn in earlier {
+    later[at].given_at == turn.given_at and (turn.ended_at is none or later[at] == turn)
+  }
+}
+
+spec fn still_counting(turns: [Turn], now: MonotonicTime) -> [Turn] {
+  turns.filter(turn => may_arrive_after(turn, micros_of(now) - 1m.micros()))
+}
+
+spec fn may_arrive_after(turn: Turn, time: Int) -> Bool {
+  is_in_time = time < micros_of(turn.given_at) + 10s.micros()
+  is_in_time or if turn.ended_at is some(end) { time < micros_of(end) } else { true }
+}
+
+spec fn may_arrive_in_minute(turn: Turn, start: Int) -> Bool {
+  micros_of(turn.given_at) < start + 1m.micros() and may_arrive_after(turn, start - 1)
+}
+
+// A request arrives after its turn, and either before its call ends or within 10 seconds.
+spec fn is_arrival(time: Int, turn: Turn) -> Bool {
+  given_at = micros_of(turn.given_at)
+  is_during_call = if turn.ended_at is some(end) { time <= micros_of(end) } else { true }
+  given_at <= time and (is_during_call or time <= given_at + 10s.micros())
+}
+
+// The register never sees more than 60 requests in a minute, in whatever order they arrive.
+pub proof fn arrivals_keep_to_the_rate(turns: Turns, arrivals: [Int], minute: MonotonicTime) {
+  require arrivals.size == turns.given.size
+  require every i, turn in turns.given { is_arrival(arrivals[i], turn) }
+  claim count_within(arrivals, micros_of(minute), 1m) <= 60
+
+  arrivals_are_among_turns(turns.given, arrivals, micros_of(minute))
+}
+
+// No 70 seconds ever have more than 60 turns, however soon their calls end.
+pub proof fn turns_keep_their_margin(turns: Turns, start: MonotonicTime) {
+  claim turns.given.count(turn => 0s <= turn.given_at - start < 70s) <= 60
+
+  spec minute = micros_of(start) + 10s.micros()
+  prove turns.given.count(turn => 0s <= turn.given_at - start < 70s)
+    <= turns.given.count(turn => may_arrive_in_minute(turn, minute))
+}
+
+proof fn counting_drops_the_expired(turns: [Turn], earlier: MonotonicTime, now: MonotonicTime) {
+  require earlier <= now
+  claim still_counting(turns, earlier).filter(turn => turn.time_left(now) > 0s)
+    == still_counting(turns, now)
+
+  last = turns.size - 1
+  if last >= 0 { counting_drops_the_expired(turns[..last], earlier, now) }
 }
 
 spec fn count_within(times: [Int], start: Int, length: Duration) -> Int {
   times.count(time => start <= time < start + length.micros())
 }
 
-// The register never sees more than 60 requests in a minute, in whatever order they arrive, so long
-// as each arrives within 10 seconds of its turn.
-pub proof fn arrivals_keep_to_the_rate(turns: Turns, arrivals: [Int], minute: MonotonicTime) {
-  require arrivals.size == turns.given.size
-  require every i, turn in turns.given { turn <= arrivals[i] <= turn + 10s.micros() }
-  claim count_within(arrivals, micros_of(minute), 1m) <= 60
-
-  arrivals_are_among_turns(turns.given, arrivals, micros_of(minute))
-}
-
-proof fn arrivals_are_among_turns(turns: [Int], arrivals: [Int], start: Int) {
+proof fn arrivals_are_among_turns(turns: [Turn], arrivals: [Int], start: Int) {
   require arrivals.size == turns.size
-  require every i, turn in turns { turn <= arrivals[i] <= turn + 10s.micros() }
-  claim count_within(arrivals, start, 1m) <= count_within(turns, start - 10s.micros(), 70s)
+  require every i, turn in turns { is_arrival(arrivals[i], turn) }
+  claim count_within(arrivals, start, 1m) <= turns.count(turn => may_arrive_in_minute(turn, start))
 
   last = turns.size - 1
   if last >= 0 {

@@ -1,8 +1,11 @@
-// Asks for this many turns at once, and returns how many were given.
+// Asks for this many turns, each of which ends at once, and returns how many were given.
 fn Turns.take_up_to(edit self, count: Int, now: MonotonicTime) -> Int {
   var given = 0
   for _ in 0..count {
-    if @try_take(now) is :allowed { given += 1 }
+    if @try_take(now) is :allowed(number) {
+      @end(number, now)
+      given += 1
+    }
   }
 
   given
@@ -41,4 +44,17 @@ test "no turn is given during a pause, which a shorter one doesn't end" {
   turns.pause_until(start + 1m)
   expect turns.try_take(start + 1m) == :wait(4m)
   expect turns.take_up_to(100, start + 5m) == 60
+}
+
+test "a turn counts until a minute after its call ends, and never for less than 70 seconds" {
+  (lasts, counts_for) = each((0s, 70s), (10s, 70s), (11s, 71s), (1h, 61m))
+  start = Clock.monotonic()
+  var turns = Turns.new()
+  for number in 0..60 { expect turns.try_take(start) == :allowed(number) }
+  expect turns.try_take(start + lasts) == :wait(counts_for - lasts)
+
+  turns.end(7, start + lasts)
+  turns.end(7, start + lasts + 30s)
+  expect turns.try_take(start + counts_for - 1us) == :wait(1us)
+  expect turns.take_up_to(60, start + counts_for) == 1
 }
