@@ -62,6 +62,7 @@ pub fn heights_at(ids: [Text], observed: Date) -> List<Carried> fails FetchError
   claim before grants.Site.send(_, path, _) { is_first_request_for_one_of(ids, path) }
   claim before grants.Site.send(_, _, _) { last Pace.take_turn returned :allowed(_) }
   claim never uses tasks except [fetch_records]
+  claim never uses Pace except [fetch_records]
 
   carry_all(fetch_records(ids), observed)
 }

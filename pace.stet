@@ -29,12 +29,16 @@ pub locked port Pace = Pacer { handle, take_turn, end_turn, pause }
 unique type HeldTurn { number: Int } cleanup Pace.end_turn(number)
 
 pub fn Pacer.new() -> Pacer uses tasks {
+  claim result.turns == Turns.new()
+
   // The register counts a request when it arrives, which may be any time before its timeout.
   limiter = rate_limit.Limiter.new(published_rate, margin: request_timeout)
   Pacer { limiter, turns: Turns.new() }
 }
 
 fn Pacer.handle(edit self, request: rate_limit.Request) -> rate_limit.Response {
+  claim @turns == old @turns
+
   @limiter.handle(request)
 }
 
@@ -56,6 +60,8 @@ fn Pacer.pause(edit self, wait: Duration) {
     @turns.paused_until == max(old @turns.paused_until, now + wait)
   }
 
+  claim @turns.given == old @turns.given and @turns.latest == old @turns.latest
+
   @turns.pause_until(Clock.monotonic() + wait)
   @limiter.pause(wait)
 }
@@ -67,6 +73,9 @@ fn wait_for_turn() -> HeldTurn fails tasks.CancelReason {
   }
 
   claim if fails { rate_limit.wait_for_turn_from failed _ or sleep failed _ }
+
+  // It waits in the program's own line.
+  claim never uses Pacer.new
 
   // Nothing waits once it has its turn, or the request could arrive after that had stopped
   // counting.
@@ -83,5 +92,8 @@ fn wait_for_turn() -> HeldTurn fails tasks.CancelReason {
 }
 
 fn sleep(wait: Duration) fails tasks.CancelReason {
+  claim fails == (tasks.Tasks.sleep never returned :woke)
+  claim tasks.Tasks.sleep called
+
   if tasks.sleep(wait) is not :woke { fail tasks.cancel_reason() else :timed_out }
 }

@@ -65,6 +65,9 @@ pub fn fetch_records(ids: [Text]) -> List<Record> fails FetchError
   // It sets no deadline of its own, which would refuse a long request.
   claim never uses tasks except [fetch]
 
+  // Only a fetch takes a turn, ends one or starts a pause.
+  claim never uses Pace except [fetch]
+
   // A mistyped id is found before any of the rate is spent.
   names = ids.map(id => Name.of(id) else fail FetchError { id, reason: :invalid_id })
 
