@@ -5,8 +5,11 @@
 2. **What is rounded?** The whole sum is, once. Rounding just the movement would differ on a tie: 10 µm that sinks by 0.5 µm is 10 µm here, and would be 9 µm.
 3. **May an observation be earlier than a benchmark's epoch?** SPEC.md only speaks of carrying forward. Old observations do get adjusted again, so the height is carried back by the same formula, with negative days.
 4. **How is the uncertainty carried?** SPEC.md doesn't say. The errors of the height and the rate are taken to be independent, and the result is rounded up.
-5. **Does a retry count as fetching twice?** It's taken to, so the package never retries, and one failed fetch fails the request.
+5. **Does a retry count as fetching twice?** It's taken to, so the package never retries, and one failed fetch fails the request. That includes one sent on a kept connection just as the register closes it, which HTTP clients usually send again.
 6. **What are the register's protocol and rate?** The register is invented, so they are too. README.md gives them.
+7. **Is the rate for each program, or for each surveyor?** Each Pacer counts alone, so a second `Pacer.new`, a second process or a restart can go over it, and is then told `:busy`. Sharing a count would need a file that every importer grants.
+8. **Should `fetch_records` refuse mixed realizations?** SPEC.md says that a request is refused. That's taken to mean a request for heights, so this returns the published records as they are, and `carry_all` refuses them.
+9. **Should a 429 pause for some least time?** A Retry-After of 0 gives no pause. Nor does a date that has passed by this machine's clock, which may be ahead of the register's. The rate still applies.
 
 ## Rules that must always hold
 1. I never get heights from two datum realizations in one answer. The refusal tells me which benchmarks conflict.

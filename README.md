@@ -39,7 +39,7 @@ A request gives all of its heights or none. `MixedRealizations` lists its benchm
 A carried height is `height + rate × days`, with a half micrometre rounded away from zero. Its standard uncertainty is `√(height sigma² + (rate sigma × days)²)`, rounded up to a micrometre.
 
 ## Testing your program
-In a .tests file, `with benchmarks` provides a Pacer and a stand-in register, which enforces the real one's rate. benchmarks.fakes lists the failures that you can choose.
+In a .tests file, `with benchmarks` provides a Pacer and a stand-in register, which enforces the real one's rate. benchmarks.fakes lists the failures that you can choose. A `with grants.Site` in the code under test would take the stand-in's place, so test the code that's inside it.
 
 ```stet
 import grants
@@ -95,7 +95,7 @@ A number has no plus sign or leading zeros, and a sigma isn't negative. The regi
 - Each request to the register takes a turn of its own from your Pacer, and holds it until its call ends. The package doesn't wait between the turn and the sending, and sets a timeout of 10 seconds at most.
 - The register never sees more than 60 of a Pacer's requests in a minute, however many tasks ask, if each arrives either before its call ends or within 10 seconds of its turn. That covers every request that's answered, however long your client held it back.
 - A Pacer never gives more than 60 turns in any 70 seconds.
-- A 429 always pauses the Pacer, and it gives no turn during a pause. How long the pause is, and that a 503 with Retry-After starts one, are only tested.
+- A 429 always fails as `:busy` and pauses the Pacer for the time in that reason, and no turn is given during a pause. That the time is Retry-After's, which may be zero, and that a 503 with Retry-After starts a pause, are only tested.
 
 ### Where the proofs stop
 - They take std's own claims as given, and end at the `grants.Site` that you lend. A provider that retries or follows redirects anyway can break the rules above. test/demo.sh tests that `grants.allow` follows no redirect.
@@ -103,7 +103,7 @@ A number has no plus sign or leading zeros, and a sigma isn't negative. The regi
 - The count is one Pacer's. It can't be copied, but calling `Pacer.new` just once is up to you.
 
 ### Only tested
-- That a waiting task gets its turn as soon as it's due, and gives up only for a deadline or a cancel. Turns are in order too, except behind calls that last over 10 seconds.
+- That a waiting task gets its turn as soon as it's due, and that std's Limiter gives up only for a deadline or a cancel. Turns are in order too, except behind calls that last over 10 seconds.
 - That a task that's stopped by a panic gives its turn back.
 - Which ids and names are valid, and the limits of a record's numbers. The claims share those definitions with the code.
 - That the longest record is within the size that a fetch accepts, and the text of the messages.

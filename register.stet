@@ -18,8 +18,8 @@ pub type Reason =
   | no_turn(tasks.CancelReason)  // The task's deadline or a cancel came before its turn would.
   | busy(Duration)  // The register asked for a pause of this length.
   | status(u16)  // It answered with some other status than 200.
-  | no_answer(Text)  // It couldn't be reached, or its answer didn't arrive. The text says why.
-  | not_a_line  // Its answer was cut short, or wasn't text.
+  | no_answer(Text)  // It couldn't be reached, or its answer broke off. The text says why.
+  | not_a_line  // Its answer had no line ending, or wasn't text.
   | bad_record(ParseError)  // The line isn't a record.
   | wrong_benchmark(Name)  // It sent this other benchmark's record.
 

@@ -100,6 +100,8 @@ test "a pause that the register asks for holds up the next fetch" {
     (web.reply(429, headers: [("retry-after", "25")]), 25s),
     (web.reply(503, headers: [("retry-after", "300")]), 5m),
     (web.reply(429, headers: [("retry-after", "soon")]), 1m),
+    (web.reply(429, headers: [("retry-after", "0")]), 0s),
+    (web.reply(429, headers: [("retry-after", "Thu, 01 Jan 1970 00:00:00 GMT")]), 0s),
     (web.reply(429), 1m),
     (web.SendResult.too_large(429, :body), 1m),
     (web.reply(429, headers: [("retry-after", "9999999")]), 24h),
