@@ -77,8 +77,7 @@ fn wait_for_turn() -> HeldTurn fails tasks.CancelReason {
   // It waits in the program's own line.
   claim never uses Pacer.new
 
-  // Nothing waits once it has its turn, or the request could arrive after that had stopped
-  // counting.
+  // Nothing waits once it has its turn, or the request could be sent during a later pause.
   claim before tasks.Tasks.sleep { Pace.take_turn never returned :allowed(_) }
   claim before tasks.Tasks.wait { Pace.take_turn never returned :allowed(_) }
 
