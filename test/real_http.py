@@ -1,0 +1,62 @@
+"""A register on the loopback address, for the scripts that choose what happens on the wire."""
+
+import contextlib
+import os
+import socketserver
+import subprocess
+import threading
+
+
+class Connection(socketserver.StreamRequestHandler):
+    timeout = 30
+
+    def handle(self):
+        with contextlib.suppress(ConnectionError):  # The client may hang up at any time.
+            self.server.serve(self)
+
+    def requests(self):
+        """Reads each request until the client hangs up, and yields its id."""
+        while request_line := self.rfile.readline():
+            while self.rfile.readline().strip():
+                pass
+            id = request_line.split()[1].decode().removeprefix("/benchmarks/")
+            self.server.seen.append(id)
+            yield id
+
+    def send(self, data):
+        self.wfile.write(data)
+
+
+def head(status, *headers):
+    return "\r\n".join([f"HTTP/1.1 {status} Status", *headers, "", ""]).encode()
+
+
+def sized(status, body, *headers):
+    return head(status, f"Content-Length: {len(body)}", *headers) + body
+
+
+def record_of(id):
+    """The whole answer for a benchmark that stays at one metre."""
+    return sized(200, f"{id} R1 2020-01-01 1000000 2000 0 0\n".encode())
+
+
+def build(source, program):
+    subprocess.run(["stet", "build", source, "-o", program], check=True)
+    return program
+
+
+def run(command, serve):
+    """Runs a command against a register that calls `serve` for each connection.
+
+    Returns how the command ended, and the id of each request that the register read.
+    """
+    with socketserver.ThreadingTCPServer(("127.0.0.1", 0), Connection) as server:
+        server.serve, server.seen = serve, []
+        threading.Thread(target=server.serve_forever, args=[0.005]).start()
+        env = {**os.environ, "REGISTER_URL": f"http://127.0.0.1:{server.server_address[1]}"}
+        try:
+            ended = subprocess.run(command, env=env, capture_output=True, text=True, timeout=60)
+        finally:
+            server.shutdown()
+
+    return ended, server.seen
