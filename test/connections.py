@@ -1,24 +1,66 @@
 #!/usr/bin/env python3
-"""Tries registers that close their connections, over real HTTP."""
+"""Tries registers that close their connections, over real HTTP.
 
+However a register treats a connection between requests, a program gets every height. If it hangs
+up on a request that it has read, that benchmark fails. Either way, it sees no id twice.
+"""
+
+import itertools
+import os
+import pathlib
+import socket
 import tempfile
+import time
 
-from real_http import build, record_of, run
+from real_http import build, record_of, run, sized
 
 IDS = [f"B{n}" for n in range(20)]
+EXAMPLE_IDS = ["HV1041", "PL-7"]
 
 
-def closes_after_each_answer(connection):
-    for id in connection.requests():
-        connection.send(record_of(id))
-        return
+# The ways that a register can be done with a connection, without having said so. Those that wait
+# for the next request to arrive make sure of a race that's otherwise left to chance.
 
 
-def hangs_up_on_b(connection):
-    for id in connection.requests():
-        if id == "B":
-            return
-        connection.send(record_of(id))
+def at_once(_connection):
+    pass
+
+
+def a_moment_later(_connection):
+    time.sleep(0.002)
+
+
+def as_a_request_arrives(connection):
+    connection.request.recv(1, socket.MSG_PEEK)
+
+
+def with_a_408(connection):
+    if connection.rfile.peek(1):
+        connection.send(sized(408, b""))
+
+
+def by_going_silent(connection):
+    connection.rfile.read()
+
+
+def closes(way, after_answers):
+    def serve(connection):
+        for id in itertools.islice(connection.requests(), after_answers):
+            connection.send(record_of(id))
+        way(connection)
+
+    return serve
+
+
+def hangs_up_on(unlucky_id, after_bytes):
+    def serve(connection):
+        for id in connection.requests():
+            if id == unlucky_id:
+                connection.send(record_of(id)[:after_bytes])
+                return
+            connection.send(record_of(id))
+
+    return serve
 
 
 def expect_heights(command, serve, ids):
@@ -36,9 +78,32 @@ def expect_no_answer(command, serve, ids):
     assert seen == ids, seen
 
 
-with tempfile.TemporaryDirectory() as work:
-    demo = [build("demo/main.stet", f"{work}/demo"), "2027-01-07"]
+def first_example():
+    """README.md's first example, as a program inside the package's own folder would have it."""
+    source = pathlib.Path("README.md").read_text("utf-8").split("```stet\n")[1].split("```")[0]
+    return source.replace("import survey/benchmarks", "import benchmarks")
 
-    expect_no_answer(demo + ["A", "B", "C"], hangs_up_on_b, ["A", "B"])
+
+def build_text(source, folder):
+    os.mkdir(folder)
+    pathlib.Path(folder, "main.stet").write_text(source, "utf-8")
+    return build(f"{folder}/main.stet", f"{folder}/main")
+
+
+os.makedirs("tmp", exist_ok=True)
+with tempfile.TemporaryDirectory(dir="tmp") as work:
+    demo = [build("demo/main.stet", f"{work}/demo"), "2027-01-07"]
+    example = [build_text(first_example(), f"{work}/example")]
+
+    for ids in ["A"], ["A", "B"], ["A", "B", "C"]:
+        for after_bytes in range(len(record_of("A"))):
+            expect_no_answer(demo + ["A", "B", "C"], hangs_up_on(ids[-1], after_bytes), ids)
+    expect_no_answer(example, hangs_up_on("PL-7", after_bytes=0), EXAMPLE_IDS)
+
+    for way in as_a_request_arrives, with_a_408, by_going_silent, a_moment_later, at_once:
+        for after_answers in 1, 2, 7, len(IDS):
+            expect_heights(example, closes(way, after_answers), EXAMPLE_IDS)
+            expect_heights(demo + IDS, closes(way, after_answers), IDS)
+
     for _ in range(40):
-        expect_heights(demo + IDS, closes_after_each_answer, IDS)
+        expect_heights(demo + IDS, closes(at_once, after_answers=1), IDS)
