@@ -14,7 +14,9 @@ import web
 
 fn main() {
   url = settings.url("REGISTER_URL") else fail settings.invalid("REGISTER_URL", "it isn't set")
-  register = web.Client { site: web.site(url) }
+
+  // The register may close a kept connection just as it's used, and no request is sent again.
+  register = web.Client { site: web.site(url), network: web.Network { reuse: :never } }
   ids: List<Text> = ["HV1041", "PL-7"]
   rule = grants.get("/benchmarks/").with_subpaths(ids.size)
 
@@ -26,6 +28,8 @@ fn main() {
   }
 }
 ```
+
+**Lend a client that has `reuse: :never`,** so that each fetch gets a new connection. The package can't choose that for you. Otherwise the client keeps its connections, and a fetch that's sent just as the register closes one fails as `:no_answer`. If the register closes each connection without saying so, that can be most requests. Even then, nothing is fetched twice.
 
 | Call | What it does |
 |-|-|
@@ -108,6 +112,6 @@ A number has no plus sign or leading zeros, and a sigma isn't negative. The regi
 - Which ids and names are valid, and the limits of a record's numbers. The claims share those definitions with the code.
 - That the longest record is within the size that a fetch accepts, and the text of the messages.
 - The stand-in, including its rate, which is tested at its edges and against a plain count.
-- The demo, and the two examples above. The first of those is only compiled.
+- The demo, and the two examples above. The demo and the first example are run over real HTTP, against registers that drop their connections.
 
 slow/rate.sh checks the rate over real HTTP, by the real clock. It takes two and a half minutes, so `stet test --scripts` leaves it out.

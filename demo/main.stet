@@ -21,7 +21,9 @@ type Millimetres = Decimal(3)
 fn main() -> u8 {
   options = cli.read<Options>("demo") catch e { return cli.report(e) }
   url = settings.url("REGISTER_URL") else fail settings.invalid("REGISTER_URL", "it isn't set")
-  register = web.Client { site: web.site(url) }
+
+  // The register may close a kept connection just as it's used, and no request is sent again.
+  register = web.Client { site: web.site(url), network: web.Network { reuse: :never } }
 
   // One Pacer goes around all of a program's work, so that its requests share the rate.
   with Pace = Pacer.new() {

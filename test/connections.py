@@ -107,3 +107,10 @@ with tempfile.TemporaryDirectory(dir="tmp") as work:
 
     for _ in range(40):
         expect_heights(demo + IDS, closes(at_once, after_answers=1), IDS)
+
+    # README.md says what happens to a program whose client keeps its connections.
+    keeping = [build_text(first_example().replace("reuse: :never", ""), f"{work}/keeping")]
+    expect_no_answer(keeping, hangs_up_on("PL-7", after_bytes=0), EXAMPLE_IDS)
+    ended, seen = run(keeping, closes(as_a_request_arrives, after_answers=1))
+    assert "can't fetch benchmark PL-7: the register didn't answer" in ended.stderr, ended
+    assert seen == ["HV1041"], seen
