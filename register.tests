@@ -100,8 +100,9 @@ test "a pause that the register asks for holds up the next fetch" {
     (web.reply(429, headers: [("retry-after", "25")]), 25s),
     (web.reply(503, headers: [("retry-after", "300")]), 5m),
     (web.reply(429, headers: [("retry-after", "soon")]), 1m),
-    (web.reply(429, headers: [("retry-after", "0")]), 0s),
-    (web.reply(429, headers: [("retry-after", "Thu, 01 Jan 1970 00:00:00 GMT")]), 0s),
+    (web.reply(429, headers: [("retry-after", "1")]), 1s),
+    (web.reply(429, headers: [("retry-after", "0")]), 1m),
+    (web.reply(429, headers: [("retry-after", "Thu, 01 Jan 1970 00:00:00 GMT")]), 1m),
     (web.reply(429), 1m),
     (web.SendResult.too_large(429, :body), 1m),
     (web.reply(429, headers: [("retry-after", "9999999")]), 24h),
@@ -116,6 +117,12 @@ test "a pause may be asked for as a date" {
   expect reason_for(web.reply(503, headers: [("retry-after", until)])) is some(:busy(_))
   _ = seconds_to_fetch(1)
   expect "{Clock.now()}".starts_with("2027-03-01T10:00:00")
+}
+
+test "a 503 whose Retry-After comes to no time starts no pause" {
+  retry_after = each("0", "Thu, 01 Jan 1970 00:00:00 GMT")
+  expect reason_for(web.reply(503, headers: [("retry-after", retry_after)])) == :status(503)
+  expect seconds_to_fetch(1) == 0
 }
 
 test "another status starts no pause, even with Retry-After" {

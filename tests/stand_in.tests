@@ -108,6 +108,17 @@ test "a pause that one task is asked for holds up the others" {
   expect (Clock.monotonic() - start).seconds() == 300
 }
 
+test "a pause holds up a request for another benchmark, and is never empty" {
+  (asked_for, wait) = each((0s, 1m), (999ms, 1m), (1s, 1s))
+  ids = publish(2)
+  grants.Site.fail_next("B0", :busy(asked_for))
+  expect heights_at(ids[..1], observed) fails FetchError { id: "B0", reason: :busy(wait) }
+
+  start = Clock.monotonic()
+  expect heights_at(ids[1..], observed) succeeds
+  expect (Clock.monotonic() - start).seconds() == wait.seconds()
+}
+
 test "whatever fails, no benchmark is fetched twice, and an answer is whole and right" {
   _ = publish(3)
   simulate(() => {
