@@ -51,7 +51,7 @@ pub fn fetch_records(ids: [Text]) -> List<Record> fails FetchError
     every published in result { was_fetched(published) }
   }
 
-  claim if fails FetchError(error) { is_to_blame(error, ids) }
+  claim if fails FetchError(error) { is_to_blame(error, ids) and has_paused_if_busy(error) }
 
   // Nothing is fetched for a request that has an invalid id, or after a fetch has failed.
   claim before fetch(_) {
@@ -104,6 +104,11 @@ spec fn is_to_blame(error: FetchError, ids: [Text]) -> Bool {
     and if error.reason is :invalid_id { not record.is_name(error.id) } else { has_failed }
 }
 
+// A program that's told :busy can't go straight back to the register, from any of its tasks.
+spec fn has_paused_if_busy(error: FetchError) -> Bool {
+  if error.reason is :busy(wait) { wait > 0s and Pace.pause(wait) returned _ } else { true }
+}
+
 // This is about what the register sees, whichever function sends it.
 spec fn is_first_request_for_one_of(ids: [Text], path: Str) -> Bool {
   is_wanted = any id in ids { path == "/benchmarks/" + id }
@@ -125,6 +130,7 @@ fn fetch(id: Name) -> Record fails FetchError {
 
   // A 429 is never ignored, and only the register can start a pause.
   claim if was_answered_with(429) { fails FetchError { reason: :busy(_), .. } }
+  claim if fails FetchError(error) { has_paused_if_busy(error) }
   claim before Pace.pause(_) { was_answered_with(429) or was_answered_with(503) }
 
   claim grants.Site.send.calls.size <= 1

@@ -1,4 +1,5 @@
 import grants { FakeSite }
+import sim
 
 with grants.Site = FakeSite {}, Pace = Pacer.new()
 
@@ -117,6 +118,25 @@ test "a pause may be asked for as a date" {
   expect reason_for(web.reply(503, headers: [("retry-after", until)])) is some(:busy(_))
   _ = seconds_to_fetch(1)
   expect "{Clock.now()}".starts_with("2027-03-01T10:00:00")
+}
+
+// How far off the end of a pause is by this machine's clock, which may be minutes fast.
+type SecondsAhead = Int where -600 <= it <= 600
+
+test "only a Retry-After that's still ahead counts, as a number or a date" (ahead: SecondsAhead) {
+  sim.set_max_delay(0ms)
+  start = Clock.now()
+  date = Moment.from_seconds(start.seconds() + ahead)
+  (retry_after, asked_for) = each(("{ahead}", 1s * ahead), (time.format_http(date), date - start))
+  status = each(u16(429), 503)
+  wait = if asked_for > 0s { asked_for } else if status == 429 { 1m } else { 0s }
+
+  expect reason_for(web.reply(status, headers: [("retry-after", retry_after)]))
+    == if wait > 0s { Reason.busy(wait) } else { Reason.status(503) }
+
+  // A sleep lasts whole milliseconds.
+  _ = seconds_to_fetch(1)
+  expect wait <= Clock.now() - start < wait + 1ms
 }
 
 test "a 503 whose Retry-After comes to no time starts no pause" {

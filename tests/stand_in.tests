@@ -119,6 +119,30 @@ test "a pause holds up a request for another benchmark, and is never empty" {
   expect (Clock.monotonic() - start).seconds() == wait.seconds()
 }
 
+// Answers 429, with a page that never comes.
+type Stalling {}
+
+Stalling is grants.Site {
+  fn send(self, _service: Str, _path: Str, _request: web.Request) -> grants.Site.send {
+    _ = tasks.sleep(1h)
+    :ok(:canceled(429))
+  }
+}
+
+test "a pause holds even if the task that was asked for it is past its deadline" {
+  ids = publish(1)
+  with grants.Site = Stalling {} {
+    expect tasks.limit_waits(5s, () => heights_at(ids, observed)) fails FetchError {
+      id: "B0",
+      reason: :busy(1m),
+    }
+  }
+
+  start = Clock.monotonic()
+  expect heights_at(ids, observed) succeeds
+  expect (Clock.monotonic() - start).seconds() == 60
+}
+
 test "whatever fails, no benchmark is fetched twice, and an answer is whole and right" {
   _ = publish(3)
   simulate(() => {
