@@ -99,7 +99,7 @@ A number has no plus sign or leading zeros, and a sigma isn't negative. The regi
 - Each request to the register takes a turn of its own from your Pacer, and holds it until its call ends. The package doesn't wait between the turn and the sending, and sets a timeout of 10 seconds at most.
 - The register never sees more than 60 of a Pacer's requests in a minute, however many tasks ask, if each arrives either before its call ends or within 10 seconds of its turn. That covers every request that's answered, however long your client held it back.
 - A Pacer never gives more than 60 turns in any 70 seconds.
-- A 429 always fails as `:busy` and pauses the Pacer for the time in that reason, and no turn is given during a pause. That the time is Retry-After's, which may be zero, and that a 503 with Retry-After starts a pause, are only tested.
+- A 429 always fails as `:busy`. Whenever a request fails as `:busy`, the time in that reason is longer than zero, the Pacer has been paused for that long, and no turn is given during a pause. That the time is Retry-After's, or else a minute, and which 503s start a pause, are only tested.
 
 ### Where the proofs stop
 - They take std's own claims as given, and end at the `grants.Site` that you lend. A provider that retries or follows redirects anyway can break the rules above. test/demo.sh tests that `grants.allow` follows no redirect.

@@ -10,7 +10,7 @@ with grants.Site = replaceable(FakeRegister {}), Pace = Pacer.new()
 
 // A way for the stand-in to fail one request.
 pub type FakeFailure =
-  | busy(Duration)  // It answers 429, and asks for this pause, in whole seconds.
+  | busy(Duration)  // It answers 429, and asks for this pause in whole seconds. 0 means a minute.
   | status(u16)     // It answers with this status.
   | timed_out       // It doesn't answer in time.
   | cut_short       // Its answer lacks the last two bytes.

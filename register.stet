@@ -16,7 +16,7 @@ pub type Reason =
   | invalid_id  // No benchmark could have this id, so nothing was sent.
   | unknown  // The register has no such benchmark.
   | no_turn(tasks.CancelReason)  // The task's deadline or a cancel came before its turn would.
-  | busy(Duration)  // The register asked for a pause of this length.
+  | busy(Duration)  // The register asked for a pause. This is its length, which is above zero.
   | status(u16)  // It answered with some other status than 200.
   | no_answer(Text)  // It couldn't be reached, or its answer broke off. The text says why.
   | not_a_line  // Its answer had no line ending, or wasn't text.
@@ -206,12 +206,18 @@ fn path_of(id: Name) -> Href { Href.on_this_site("/benchmarks/{id}") else never 
 
 // A 429 that gives no time is waited out for as long as the register counts a request.
 fn requested_pause(sent: web.SendResult, now: Moment) -> Duration? {
-  retry_after = if sent is :response(response) { response.retry_after(now) } else { none }
   match try sent.status() {
-    429 => retry_after else published_rate.per
-    503 => retry_after
+    429 => retry_after(sent, now) else published_rate.per
+    503 => retry_after(sent, now)
     else => none
   }
+}
+
+// One that comes to no time counts as not given. It may be a date, and this machine's clock fast.
+fn retry_after(sent: web.SendResult, now: Moment) -> Duration? {
+  :response(response) = sent else return none
+  wait = try response.retry_after(now)
+  if wait > 0s { wait } else { none }
 }
 
 fn read_answer(id: Name, sent: web.SendResult) -> Record fails Reason {
