@@ -67,6 +67,12 @@ test "an answer that isn't this benchmark's record is refused" {
     == :wrong_benchmark("HV1042")
 }
 
+test "a 200 of up to 65,536 bytes is read, and a larger one isn't" {
+  expect reason_for(web.reply(200, "{"x".repeat(65_535)}\n")) == :bad_record(:field_count(1))
+  expect reason_for(web.reply(200, "{"x".repeat(65_536)}\n"))
+    == :no_answer(web.SendResult.too_large(200, :body).describe())
+}
+
 // Returns how many seconds it takes to fetch the benchmark this many times.
 fn seconds_to_fetch(times: Int) -> Int {
   grants.Site.by_path["/benchmarks/HV1041"] = web.reply(200, "{line}\n")

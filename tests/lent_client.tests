@@ -1,6 +1,6 @@
 // Lends the register through a web.Client, as an importing program does.
 
-import benchmarks { FetchError, Pace, Pacer, fetch_records }
+import benchmarks { FetchError, Pace, Pacer, Reason, fetch_records }
 import grants
 import web
 
@@ -24,4 +24,20 @@ test "a client that retries its other calls sends a benchmark's request once" {
   }
 
   expect http.sent.size == 1
+}
+
+test "an error's status and Retry-After count, though its page is large" {
+  page = "x".repeat(1 << 20)
+  (answer, reason) = each(
+    (web.reply(404, page), Reason.unknown),
+    (web.reply(429, page, headers: [("retry-after", "25")]), Reason.busy(25s)),
+    (web.reply(503, page, headers: [("retry-after", "300")]), Reason.busy(300s)),
+  )
+  var http = web.FakeHttp { replies: [answer] }
+  client = web.Client { site: web.site("https://register.example") }
+  with web.Http = edit http {
+    with grants.Site = grants.allow(client, [grants.get("/benchmarks/A")]) {
+      expect fetch_records(["A"]) fails FetchError { id: "A", reason }
+    }
+  }
 }
