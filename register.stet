@@ -159,6 +159,11 @@ fn fetch(id: Name) -> Record fails FetchError {
   // may repeat any GET that doesn't forbid it.
   claim before grants.Site.send(_, _, request) { request.effect is :once }
 
+  // No answer can fill the program's memory, and a 200 that's too large is never parsed, even if
+  // the provider hands it over.
+  claim before grants.Site.send(_, _, request) { request.max_body == 65_536 }
+  claim if was_sent_too_much() { fails FetchError { reason: :no_answer(_), .. } }
+
   // The register gets all of that time, unless the task's own deadline comes first.
   claim before grants.send_to_site(_, _, request) { request.timeout == some(10s) }
 
@@ -181,6 +186,12 @@ spec fn was_sent(published: Record) -> Bool {
 
 spec fn is_answer_with(sent: web.SendResult, published: Record) -> Bool {
   sent is :response(answer) and answer.status == 200 and answer.body == published.line() + "\n"
+}
+
+spec fn was_sent_too_much() -> Bool {
+  any grants.Site.send(_, _, _) returned :ok(:response(answer)) {
+    answer.status == 200 and (answer.body.size > 65_536 or answer.truncated)
+  }
 }
 
 // No reason misleads, as by calling a benchmark unknown when the register was only down.

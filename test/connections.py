@@ -6,13 +6,11 @@ up on a request that it has read, that benchmark fails. Either way, it sees no i
 """
 
 import itertools
-import os
 import pathlib
 import socket
-import tempfile
 import time
 
-from real_http import build, record_of, run, sized
+from real_http import build, build_text, record_of, run, sized, work_folder
 
 IDS = [f"B{n}" for n in range(20)]
 EXAMPLE_IDS = ["HV1041", "PL-7"]
@@ -84,14 +82,7 @@ def first_example():
     return source.replace("import survey/benchmarks", "import benchmarks")
 
 
-def build_text(source, folder):
-    os.mkdir(folder)
-    pathlib.Path(folder, "main.stet").write_text(source, "utf-8")
-    return build(f"{folder}/main.stet", f"{folder}/main")
-
-
-os.makedirs("tmp", exist_ok=True)
-with tempfile.TemporaryDirectory(dir="tmp") as work:
+with work_folder() as work:
     demo = [build("demo/main.stet", f"{work}/demo"), "2027-01-07"]
     example = [build_text(first_example(), f"{work}/example")]
 

@@ -1,13 +1,80 @@
 #!/usr/bin/env python3
-"""Has the demo refuse a huge answer over real HTTP, and compares its memory with a good run's."""
+"""Tries large answers over real HTTP, through grants.allow and through a provider that forwards.
 
-import tempfile
+Whatever its status, size and framing, an answer gets the right reason, and takes no more than 5 MB
+over what a good run does.
+"""
 
-from real_http import build, record_of, run, sized
+from real_http import build, build_text, head, record_of, run, sized, work_folder
+
+FORWARDING = """
+import benchmarks { Pace, Pacer }
+import grants
+import settings
+import web
+
+type Forwarding { client: web.Client }
+
+Forwarding is grants.Site {
+  fn send(self, _service: Str, path: Str, request: web.Request) -> grants.Site.send {
+    :ok(@client.send("/benchmarks/{path.trim_prefix("/benchmarks/")}", request))
+  }
+}
+
+fn main() {
+  client = web.Client { site: web.site(settings.url("REGISTER_URL") else panic("it isn't set")) }
+  with Pace = Pacer.new(), grants.Site = Forwarding { client } {
+    Console.print(benchmarks.fetch_records(["A"])[0].line())
+  }
+}
+"""
+
+ERRORS = [
+    (404, [], "the register has no such benchmark"),
+    (429, ["Retry-After: 25"], "the register is busy, and asks for a pause of 25s"),
+    (503, ["Retry-After: 300"], "the register is busy, and asks for a pause of 300s"),
+    (503, [], "the register answered with status 503"),
+    (301, [], "the register answered with status 301"),
+]
+
+
+def chunked(status, body, *headers):
+    chunks = [body[at : at + 4000] for at in range(0, len(body), 4000)] + [b""]
+    framed = b"".join(b"%x\r\n%s\r\n" % (len(chunk), chunk) for chunk in chunks)
+    return head(status, "Transfer-Encoding: chunked", *headers) + framed
+
+
+def ended_by_closing(status, body, *headers):
+    return head(status, *headers) + body
+
+
+def broken_off(status, body, *headers):
+    return sized(status, body, *headers)[:-1]
+
+
+def spaces(size):
+    """Each space starts a field, so no line of this size costs more to parse."""
+    return b" " * (size - 1) + b"\n"
+
+
+def cases():
+    """Yields a name, an answer and the reason that it has to get."""
+    for frame in sized, chunked, ended_by_closing, broken_off:
+        for size in 16 << 20, 20 << 20, 1 << 20, 65_537, 65_536, 100:
+            name = f"{size:,} bytes, {frame.__name__}"
+            if size > 65_536 or frame is broken_off:
+                reason = "the register didn't answer"
+            else:
+                reason = f"the register's record can't be read: it has {size:,} fields"
+
+            page = spaces(size)
+            yield f"200 of {name}", frame(200, page), reason
+            for status, headers, reason in ERRORS:
+                yield f"{status} of {name}", frame(status, page, *headers), reason
 
 
 def fetch(command, answer):
-    """Returns what the command printed when A got this answer, and its peak memory in bytes."""
+    """Returns how the command ended when A got this answer, and its peak memory in bytes."""
 
     def serve(connection):
         next(connection.requests())
@@ -16,15 +83,19 @@ def fetch(command, answer):
     # A child of this script would start with the script's own peak, so GNU time starts it.
     ended, seen = run(["time", "--format=%M", *command], serve)
     assert seen == ["A"], seen
-    return ended.stdout + ended.stderr, int(ended.stderr.split()[-1]) * 1024
+    return ended, int(ended.stderr.split()[-1]) * 1024
 
 
-with tempfile.TemporaryDirectory() as work:
+with work_folder() as work:
     demo = [build("demo/main.stet", f"{work}/demo"), "2027-01-07", "A"]
+    forwarding = [build_text(FORWARDING, f"{work}/forwarding")]
 
-    printed, usual_peak = fetch(demo, record_of("A"))
-    assert printed.startswith("A: 1.000000 m"), printed
+    for command in demo, forwarding:
+        ended, usual_peak = fetch(command, record_of("A"))
+        assert ended.returncode == 0, ended
 
-    printed, peak = fetch(demo, sized(200, b" " * ((16 << 20) - 1) + b"\n"))
-    assert peak - usual_peak <= 5_000_000, f"it took {peak:,} bytes, and a good run {usual_peak:,}"
-    assert "can't fetch benchmark A: the register didn't answer" in printed, printed
+        for name, answer, reason in cases():
+            ended, peak = fetch(command, answer)
+            assert peak - usual_peak <= 5_000_000, f"a {name} took {peak:,} bytes in {command[0]}"
+            assert ended.returncode == 1, (name, ended)
+            assert f"can't fetch benchmark A: {reason}" in ended.stderr, (name, ended)

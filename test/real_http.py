@@ -2,8 +2,10 @@
 
 import contextlib
 import os
+import pathlib
 import socketserver
 import subprocess
+import tempfile
 import threading
 
 
@@ -40,9 +42,21 @@ def record_of(id):
     return sized(200, f"{id} R1 2020-01-01 1000000 2000 0 0\n".encode())
 
 
+def work_folder():
+    """It's inside the package, so that a program that's written there can import it."""
+    os.makedirs("tmp", exist_ok=True)
+    return tempfile.TemporaryDirectory(dir="tmp")
+
+
 def build(source, program):
     subprocess.run(["stet", "build", source, "-o", program], check=True)
     return program
+
+
+def build_text(source, folder):
+    os.mkdir(folder)
+    pathlib.Path(folder, "main.stet").write_text(source, "utf-8")
+    return build(f"{folder}/main.stet", f"{folder}/main")
 
 
 def run(command, serve):
