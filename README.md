@@ -81,7 +81,9 @@ demo/main.stet prints heights, and demo/register is a sample register that any f
 | Height, its sigma | Micrometres, in up to 11 digits |
 | Rate, its sigma | Nanometres a day, in up to 9 digits. Sinking is negative, so -13690 is about 5 mm down a year |
 
-A number has no plus sign or leading zeros, and a sigma isn't negative. The register allows 60 requests in any minute, and answers 429 beyond that. The package waits for its turn. It counts each request until a minute after its call ends, and for 70 seconds at least, since one that's given up on can take 10 to arrive. Separate processes don't share a count.
+A number has no plus sign or leading zeros, and a sigma isn't negative. A 200 whose body is over 65,536 bytes fails as `:no_answer`, without being read whole. An error's status and Retry-After count even if its page is larger than that or breaks off, both through `grants.allow` and through a provider of your own that forwards the request as it is.
+
+The register allows 60 requests in any minute, and answers 429 beyond that. The package waits for its turn. It counts each request until a minute after its call ends, and for 70 seconds at least, since one that's given up on can take 10 to arrive. Separate processes don't share a count.
 
 ## What's proved
 **Heights**
@@ -93,7 +95,8 @@ A number has no plus sign or leading zeros, and a sigma isn't negative. The regi
 **Fetching**, by `heights_at` or `fetch_records`
 - A request asks the lent register only for `GET /benchmarks/ID` of its own ids, and never twice for one. It asks that no redirect be followed, and that nothing be sent again.
 - It fails with `FetchError` only if an id is invalid or a fetch failed, and the error names that id. Nothing is sent if any id is invalid, or after a fetch has failed.
-- A fetch fails only if its wait for a turn failed, or it tried the register and wasn't sent that benchmark's record. Its `reason` fits the status that came, so `:unknown` always means a 404. Which reason a bad 200 gets is only tested.
+- A fetch fails only if its wait for a turn failed, or it tried the register and wasn't sent that benchmark's record as a whole answer. Its `reason` fits the status that came, so `:unknown` always means a 404.
+- Each fetch asks for no more than 65,536 bytes of body. If your provider hands over a 200 that's larger, or that it marks as cut short, the fetch fails as `:no_answer`. Which reason any other bad 200 gets is only tested.
 
 **The rate**
 - Each request to the register takes a turn of its own from your Pacer, and holds it until its call ends. The package doesn't wait between the turn and the sending, and sets a timeout of 10 seconds at most.
@@ -110,7 +113,8 @@ A number has no plus sign or leading zeros, and a sigma isn't negative. The regi
 - That a waiting task gets its turn as soon as it's due, and that std's Limiter gives up only for a deadline or a cancel. Turns are in order too, except behind calls that last over 10 seconds.
 - That a task that's stopped by a panic gives its turn back.
 - Which ids and names are valid, and the limits of a record's numbers. The claims share those definitions with the code.
-- That the longest record is within the size that a fetch accepts, and the text of the messages.
+- That a large answer takes at most 5 MB more memory than a good one, and that a large or broken error page keeps its Retry-After. Both are tried over real HTTP.
+- The text of the messages.
 - The stand-in, including its rate, which is tested at its edges and against a plain count.
 - The demo, and the two examples above. The demo and the first example are run over real HTTP, against registers that drop their connections.
 

@@ -10,6 +10,9 @@ import web
 // The name by which a program lends the register, if it lends several services.
 pub const service: Str = "benchmark-register"
 
+// The most bytes of an answer's body that are read. A record is little over 100.
+const max_answer_size = 65_536
+
 pub data FetchError { id: Text, reason: Reason }
 
 pub type Reason =
@@ -18,7 +21,7 @@ pub type Reason =
   | no_turn(tasks.CancelReason)  // The task's deadline or a cancel came before its turn would.
   | busy(Duration)  // The register asked for a pause. This is its length, which is above zero.
   | status(u16)  // It answered with some other status than 200.
-  | no_answer(Text)  // It couldn't be reached, or its answer broke off. The text says why.
+  | no_answer(Text)  // It couldn't be reached, broke off or sent too much. The text says why.
   | not_a_line  // Its answer had no line ending, or wasn't text.
   | bad_record(ParseError)  // The line isn't a record.
   | wrong_benchmark(Name)  // It sent this other benchmark's record.
@@ -168,7 +171,14 @@ fn fetch(id: Name) -> Record fails FetchError {
   claim before grants.send_to_site(_, _, request) { request.timeout == some(10s) }
 
   turn = wait_for_turn() catch why { fail FetchError { id, reason: :no_turn(why) } }
-  request = web.Request { timeout: request_timeout, effect: :once }
+  request = web.Request {
+    timeout: request_timeout,
+    effect: :once,
+    max_body: max_answer_size,
+    // An error keeps its Retry-After, even if its page is large or breaks off.
+    truncate_body: true,
+  }
+
   sent = grants.send_to_site(service, path_of(id), request)
   _ = take turn
 
@@ -185,7 +195,10 @@ spec fn was_sent(published: Record) -> Bool {
 }
 
 spec fn is_answer_with(sent: web.SendResult, published: Record) -> Bool {
-  sent is :response(answer) and answer.status == 200 and answer.body == published.line() + "\n"
+  sent is :response(answer)
+    and answer.status == 200
+    and not answer.truncated
+    and answer.body == published.line() + "\n"
 }
 
 spec fn was_sent_too_much() -> Bool {
@@ -202,7 +215,7 @@ spec fn is_what_happened(reason: Reason, id: Name) -> Bool {
     :unknown => was_answered_with(404)
     :busy(wait) => Pace.pause(wait) called and (was_answered_with(429) or was_answered_with(503))
     :status(status) => was_answered_with(status) and status is not 200 | 404 | 429
-    :no_answer(_) => grants.Site.send never returned :ok(:response(_))
+    :no_answer(_) => grants.Site.send never returned :ok(:response(_)) or was_sent_too_much()
     :not_a_line | :bad_record(_) => was_answered_with(200)
     :wrong_benchmark(other) => was_answered_with(200) and other != id
   }
@@ -241,6 +254,11 @@ fn read_answer(id: Name, sent: web.SendResult) -> Record fails Reason {
   }
 
   :response(response) = sent else fail :no_answer(sent.describe())
+
+  // A provider may cut a large body short, or ignore the limit, in place of refusing it.
+  if response.truncated or response.body.size > max_answer_size {
+    fail :no_answer(web.SendResult.too_large(200, :body).describe())
+  }
 
   // Without its line ending, a record that had lost its last digits would still parse.
   line = response.body.utf8()?.strip_suffix("\n") else fail :not_a_line

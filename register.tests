@@ -73,6 +73,11 @@ test "a 200 of up to 65,536 bytes is read, and a larger one isn't" {
     == :no_answer(web.SendResult.too_large(200, :body).describe())
 }
 
+test "the start of a larger answer isn't taken for a record" {
+  start = web.Response { status: 200, body: concat([line, "\n"]), truncated: true }
+  expect reason_for(:response(start)) is some(:no_answer(_))
+}
+
 // Returns how many seconds it takes to fetch the benchmark this many times.
 fn seconds_to_fetch(times: Int) -> Int {
   grants.Site.by_path["/benchmarks/HV1041"] = web.reply(200, "{line}\n")

@@ -26,6 +26,8 @@ test "a client that retries its other calls sends a benchmark's request once" {
   expect http.sent.size == 1
 }
 
+// test/large_answers.py tries these through grants.allow. Under a grant, FakeHttp drops a large
+// error's headers, which the real client keeps.
 test "an error's status and Retry-After count, though its page is large" {
   page = "x".repeat(1 << 20)
   (answer, reason) = each(
@@ -35,9 +37,7 @@ test "an error's status and Retry-After count, though its page is large" {
   )
   var http = web.FakeHttp { replies: [answer] }
   client = web.Client { site: web.site("https://register.example") }
-  with web.Http = edit http {
-    with grants.Site = grants.allow(client, [grants.get("/benchmarks/A")]) {
-      expect fetch_records(["A"]) fails FetchError { id: "A", reason }
-    }
+  with web.Http = edit http, grants.Site = Forwarding { client } {
+    expect fetch_records(["A"]) fails FetchError { id: "A", reason }
   }
 }

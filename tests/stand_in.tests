@@ -50,12 +50,15 @@ test "a long request that fails names the benchmark at fault" {
 }
 
 test "a chosen failure hits one request for one benchmark" {
+  too_large = web.SendResult.too_large(200, :body)
   (failure, reason) = each(
     (FakeFailure.busy(30s), Reason.busy(30s)),
     (FakeFailure.status(500), Reason.status(500)),
     (FakeFailure.timed_out, Reason.no_answer(web.SendResult.timed_out.describe())),
     (FakeFailure.cut_short, Reason.not_a_line),
     (FakeFailure.body("oops\n"), Reason.bad_record(:field_count(1))),
+    (FakeFailure.body("{"x".repeat(65_535)}\n"), Reason.bad_record(:field_count(1))),
+    (FakeFailure.body("{"x".repeat(65_536)}\n"), Reason.no_answer(too_large.describe())),
   )
   ids = publish(2)
   grants.Site.fail_next("B1", failure)
