@@ -1,14 +1,7 @@
 # Notes
 
 ## Open questions
-1. **What unit and sign does a rate have?** SPEC.md adds "the rate times the elapsed days" and then rounds, so a rate is per day and finer than a micrometre. It's taken to be whole nanometres a day, and negative where the ground sinks.
-2. **What is rounded?** The whole sum is, once. Rounding just the movement would differ on a tie: 10 µm that sinks by 0.5 µm is 10 µm here, and would be 9 µm.
-3. **May an observation be earlier than a benchmark's epoch?** SPEC.md only speaks of carrying forward. Old observations do get adjusted again, so the height is carried back by the same formula, with negative days.
-4. **How is the uncertainty carried?** SPEC.md doesn't say. The errors of the height and the rate are taken to be independent, and the result is rounded up.
-5. **Does a retry count as fetching twice?** It's taken to, so the package never retries, and one failed fetch fails the request. That includes one sent on a kept connection just as the register closes it, which HTTP clients usually send again.
-6. **What are the register's protocol and rate?** The register is invented, so they are too. README.md gives them.
-7. **Is the rate for each program, or for each surveyor?** Each Pacer counts alone, so a second `Pacer.new`, a second process or a restart can go over it, and is then told `:busy`. Sharing a count would need a file that every importer grants.
-8. **Should `fetch_records` refuse mixed realizations?** SPEC.md says that a request is refused. That's taken to mean a request for heights, so this returns the published records as they are, and `carry_all` refuses them.
+None.
 
 ## Rules that must always hold
 1. I never get heights from two datum realizations in one answer. The refusal tells me which benchmarks conflict.
@@ -16,12 +9,19 @@
 3. Each height that I get is for the benchmark that I asked for, and none is left out.
 4. An uncertainty is never smaller than the record implies.
 5. A register record that I parse and write back is the same text.
-6. No benchmark is fetched twice in one of my requests.
-7. My program stays within the register's request rate, however many of its tasks are asking.
+6. No benchmark is fetched twice in one of my requests, whatever becomes of a connection.
+7. My Pacer's requests stay within the register's rate, however many of my tasks are asking.
 8. My request fails with `FetchError` only if an id is invalid or a fetch failed, and the error names that id.
 9. When my request fails as `:busy`, the pause is longer than zero, and none of my tasks gets a turn until it's over.
 
 ## Other rules
+- The protocol and the rate are README.md's. So a benchmark's rate is in nanometres a day, and negative for sinking.
+- The whole sum is rounded once, and not just the movement: 10 µm that sinks by 0.5 µm is 10 µm.
+- An observation may be earlier than a benchmark's epoch. The height is carried back by the same formula, with negative days.
+- The errors of the height and the rate are independent, and the uncertainty is rounded up.
+- Only heights are refused for mixed realizations. `fetch_records` returns such records as they are.
+- A retry is a second fetch, so there's none within a request.
+- The request rate is for each Pacer. A second `Pacer.new`, another process or a restart shares no count, and the package needs no file.
 - Nothing is kept between requests, so a later one sees a revised record.
 - An id that's repeated gets its height each time, and an empty request gets an empty answer.
 - Every id is checked before anything is sent. Small letters are refused, and not turned into capitals.
