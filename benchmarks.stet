@@ -9,6 +9,7 @@ part pace, register
 import grants
 import time { Date }
 import ./carry
+import ./control_book
 import ./datum
 import ./record
 
@@ -28,6 +29,10 @@ pub type Field = record.Field
 pub type ParseError = record.ParseError
 pub type Carried = carry.Carried
 pub type MixedRealizations = datum.MixedRealizations
+pub type Book = control_book.Book
+pub type Entry = control_book.Entry
+pub type BookError = control_book.BookError
+pub type Flaw = control_book.Flaw
 
 // Fetches these benchmarks, and returns each as it stands on the day of observation. There's one
 // height for each id, in the same order, though an id that's repeated is fetched only once.

@@ -1,0 +1,26 @@
+// A control book: a job's records, each with the day on which it was fetched.
+
+must only panic explicitly
+
+part book_text
+
+import time { Date }
+import ./record { Name, Record }
+
+pub data Entry {
+  record: Record,
+  fetched_on: Date,  // The UTC day on which the register's answer came.
+}
+
+// It holds at most one record for each id, and may hold several realizations.
+pub type Book { by_id: Map<Text, Entry> }
+  claim every id, entry in @by_id { entry.record.id == id }
+
+pub Book is Equal
+
+pub fn Book.new() -> Book { Book { by_id: Map() } }
+
+// Lists the records with their fetch days, in byte order of id.
+pub fn Book.entries(self) -> List<Entry> { @by_id.values().sorted_by(entry => entry.record.id[..]) }
+
+internal fn Book.put(edit self, take entry: Entry) { @by_id[entry.record.id] = entry }
