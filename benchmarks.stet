@@ -31,6 +31,8 @@ pub type Carried = carry.Carried
 pub type MixedRealizations = datum.MixedRealizations
 pub type Book = control_book.Book
 pub type Entry = control_book.Entry
+pub type BookHeight = control_book.BookHeight
+pub type NotInBook = control_book.NotInBook
 pub type BookError = control_book.BookError
 pub type Flaw = control_book.Flaw
 

@@ -2,9 +2,11 @@
 
 must only panic explicitly
 
-part book_text
+part book_heights, book_text
 
 import time { Date }
+import ./carry { Carried }
+import ./datum { MixedRealizations }
 import ./record { Name, Record }
 
 pub data Entry {
