@@ -4,7 +4,7 @@ pub module
 
 must only panic explicitly
 
-part pace, register
+part filling, pace, register
 
 import grants
 import time { Date }
@@ -16,8 +16,8 @@ import ./record
 // Every request to the register goes through the one function that waits for a turn.
 claim never uses grants.Site except [fetch]
 
-// Every fetch goes through the one function that remembers what it has fetched.
-claim never uses fetch except [fetch_records]
+// Every fetch goes through a function that remembers what it has fetched.
+claim never uses fetch except [fetch_records, fill]
 
 pub type Name = record.Name
 pub type Height = record.Height

@@ -25,4 +25,6 @@ pub fn Book.new() -> Book { Book { by_id: Map() } }
 // Lists the records with their fetch days, in byte order of id.
 pub fn Book.entries(self) -> List<Entry> { @by_id.values().sorted_by(entry => entry.record.id[..]) }
 
+internal fn Book.get(self, id: Str) -> read Entry? { @by_id.get(id) }
+
 internal fn Book.put(edit self, take entry: Entry) { @by_id[entry.record.id] = entry }

@@ -1,0 +1,216 @@
+// Fills books from the stand-in register, as an importing program's tests would.
+
+import benchmarks { Book, FakeFailure, Problem, Reason, Record, Report, fill, heights_at }
+import clock { FakeClock }
+import grants
+import sim
+import tasks
+import time { Date }
+import web
+
+const a = "A R1 2027-01-01 5000000 2000 -10000 0"
+const b = "B R1 2026-01-01 1000000 300 -500 1000"
+const c = "C R2 2020-01-01 7000000 1000 0 0"
+const today = Date { year: 2027, month: 1, day: 7 }
+
+with benchmarks, Clock = FakeClock { ms: (today.start_of_day() + 12h).ms() }
+
+fn publish(lines: [Str]) {
+  for line in lines { grants.Site.publish(Record.parse(line)) }
+}
+
+// Publishes N1, N2 and so on, and returns their ids.
+fn publish_numbered(count: Int) -> List<Text> {
+  ids = List.filled_by(count, n => "N{n + 1}")
+  for id in ids { publish(["{id} R1 2020-01-01 0 0 0 0"]) }
+  ids
+}
+
+fn held(book: Book) -> List<Text> { book.entries().map(entry => "{entry.record.id}") }
+
+fn failed(id: Str, reason: Reason) -> Problem { Problem { id, cause: :failed(reason) } }
+
+fn not_tried(ids: [Text]) -> List<Problem> { ids.map(id => Problem { id, cause: :not_tried }) }
+
+fn timed_out() -> Reason { :no_answer(web.SendResult.timed_out.describe()) }
+
+test "a fill goes on past failures, and the next asks only for what's lacking" {
+  publish([a, b, c])
+  grants.Site.fail_next("A", :status(503))
+  ids: List<Text> = ["B", "b", "GONE", "A", "B", "C"]
+  hopeless: List<Problem> = [failed("b", :invalid_id), failed("GONE", :unknown)]
+
+  first = fill(Book.new(), ids)
+  expect grants.Site.asked == ["B", "GONE", "A", "C"]
+  expect held(first.book) == ["B", "C"]
+  expect first.report == Report { problems: hopeless + [failed("A", :status(503))] }
+
+  second = fill(first.book, ids)
+  expect grants.Site.asked[4..] == ["GONE", "A"]
+  expect held(second.book) == ["A", "B", "C"]
+  expect second.report == Report { problems: hopeless }
+}
+
+test "fetching stops when the register is busy, and the next fill waits out the pause" {
+  publish([a, b, c])
+  grants.Site.fail_next("B", :busy(25s))
+  ids: List<Text> = ["A", "B", "b", "C"]
+
+  first = fill(Book.new(), ids)
+  expect held(first.book) == ["A"]
+  expect first.report.problems
+    == [failed("B", :busy(25s)), failed("b", :invalid_id), Problem { id: "C", cause: :not_tried }]
+
+  (second, _) = tasks.all(
+    () => fill(first.book, ids),
+    () => {
+      _ = tasks.sleep(24_990ms)
+      expect grants.Site.asked == ["A", "B"]
+      _ = tasks.sleep(20ms)
+      expect grants.Site.asked == ["A", "B", "B", "C"]
+    },
+  )
+  expect held(second.book) == ["A", "B", "C"]
+}
+
+test "fetching stops after three outages in a row" {
+  ids = publish_numbered(9)
+  holds_n8 = each(false, true)
+  book = fill(Book.new(), if holds_n8 { ids[7..8] } else { ids[..0] }).book
+  earlier = grants.Site.asked.size
+
+  failures: List<FakeFailure> = [
+    :status(500),
+    :timed_out,
+    :status(404),
+    :status(502),
+    :timed_out,
+    :status(503),
+  ]
+  for at, failure in failures { grants.Site.fail_next(ids[at], failure) }
+
+  filled = fill(book, ids)
+  expect grants.Site.asked[earlier..] == ids[..6]
+  expect filled.book == book
+  expect filled.report.problems[..6] == [
+    failed("N1", :status(500)),
+    failed("N2", timed_out()),
+    failed("N3", :unknown),
+    failed("N4", :status(502)),
+    failed("N5", timed_out()),
+    failed("N6", :status(503)),
+  ]
+  expect filled.report.problems[6..] == not_tried(if holds_n8 { ["N7", "N9"] } else { ids[6..] })
+}
+
+test "a fetch that isn't an outage starts the count again" {
+  ids = publish_numbered(7)
+  for at in [0, 1, 3, 4, 5] { grants.Site.fail_next(ids[at], :status(500)) }
+  between: FakeFailure? = each(none, :status(499), :status(301), :cut_short, :body("{a}\n"))
+  if between is some(failure) { grants.Site.fail_next("N3", failure) }
+
+  _ = fill(Book.new(), ids)
+  expect grants.Site.asked == ids[..6]
+}
+
+test "an id that isn't fetched doesn't break a run of outages" {
+  ids = publish_numbered(4)
+  publish([a])
+  book = fill(Book.new(), ["A"]).book
+  for id in ids { grants.Site.fail_next(id, :status(599)) }
+
+  _ = fill(book, ["N1", "N2", each("A", "a", "N1"), "N3", "N4"])
+  expect grants.Site.asked == ["A", "N1", "N2", "N3"]
+}
+
+test "a fill keeps what it fetched before its deadline" {
+  ids = publish_numbered(200)
+  first = tasks.limit_waits(100s, () => fill(Book.new(), ids))
+  expect held(first.book) == ids[..120].sorted()
+  expect first.report.problems[0] == failed("N121", :no_turn(:timed_out))
+  expect first.report.problems[1..] == not_tried(ids[121..])
+
+  second = fill(first.book, ids)
+  expect grants.Site.asked == ids
+  expect held(second.book) == ids.sorted()
+  expect second.report == Report {}
+  expect grants.Site.over_rate == 0
+}
+
+test "a filled book is written in order of id, with its fetch days" {
+  publish([a, b])
+  book = fill(Book.new(), ["B", "A"]).book
+  expect book.text() == "control-book 1\n{a} 2027-01-07\n{b} 2027-01-07\nend 2\n"
+  expect Book.parse(book.text()) == book
+}
+
+// Each answer takes two seconds.
+type Slow {}
+
+Slow is grants.Site {
+  fn send(self, service: Str, path: Str, request: web.Request) -> grants.Site.send {
+    _ = tasks.sleep(2s)
+    grants.Site.send(service, path, request)
+  }
+}
+
+test "a fetch day is the day on which the answer came" {
+  publish([a, b])
+  _ = tasks.sleep(12h - 3s)
+  with grants.Site = Slow {} {
+    book = fill(Book.new(), ["A", "B"]).book
+    expect book.entries().map(entry => "{entry.fetched_on}") == ["2027-01-07", "2027-01-08"]
+  }
+}
+
+test "a deadline that comes during a fetch loses nothing that came before it" {
+  publish([a, b, c])
+  with grants.Site = Slow {} {
+    filled = tasks.limit_waits(3s, () => fill(Book.new(), ["A", "B", "C", "D"]))
+    expect held(filled.book) == ["A"]
+    expect filled.report.problems.map(problem => problem.id) == ["B", "C", "D"]
+    expect filled.report.problems[0].cause is :failed(:no_answer(_))
+    expect filled.report.problems[1] == failed("C", :no_turn(:timed_out))
+    expect filled.report.problems[2].cause == :not_tried
+  }
+}
+
+test "fills share the rate with each other and with other requests" {
+  ids = publish_numbered(50)
+  simulate(only: [], () => tasks.each_index(4, n => {
+    if n == 0 {
+      expect heights_at(ids, today).size == 50
+    } else {
+      filled = fill(Book.new(), ids)
+      expect held(filled.book) == ids.sorted() and filled.report == Report {}
+    }
+  }))
+
+  expect grants.Site.asked.size == 200
+  expect grants.Site.over_rate == 0
+}
+
+test "a pause that a fill is asked for holds up other requests" {
+  publish([a, b])
+  grants.Site.fail_next("A", :busy(5m))
+  _ = fill(Book.new(), ["A"])
+
+  start = Clock.monotonic()
+  expect heights_at(["B"], today) succeeds
+  expect (Clock.monotonic() - start).seconds() == 300
+}
+
+test "whatever fails, each id is held or listed, and none is fetched twice" {
+  publish([a, b, c])
+  simulate(() => {
+    filled = fill(Book.new(), ["B", "A", "B", "C", "A"])
+    listed = filled.report.problems.map(problem => problem.id)
+    expect (held(filled.book) + listed).sorted() == ["A", "B", "C"]
+    expect listed.is_empty() or Sim.has_faults()
+  })
+
+  expect Set.of(grants.Site.asked).size == grants.Site.asked.size
+}
+
+expect "{failed("A", :unknown)}" == "can't fetch benchmark A: the register has no such benchmark"
+expect "{not_tried(["A"])[0]}" == "benchmark A wasn't tried, since fetching had stopped"
