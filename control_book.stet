@@ -28,3 +28,5 @@ pub fn Book.entries(self) -> List<Entry> { @by_id.values().sorted_by(entry => en
 internal fn Book.get(self, id: Str) -> read Entry? { @by_id.get(id) }
 
 internal fn Book.put(edit self, take entry: Entry) { @by_id[entry.record.id] = entry }
+
+internal fn Book.remove(edit self, id: Str) -> Entry? { @by_id.swap_remove(id) }

@@ -11,7 +11,13 @@ const max_outages = 3
 pub data Filled { book: Book, report: Report }
 
 // Each list is in the order in which the ids were first mentioned.
-pub data Report { problems: List<Problem> = [] }
+pub data Report {
+  problems: List<Problem> = [],
+  revised: List<Revision> = [],  // The held records that the register has changed.
+  withdrawn: List<Record> = [],  // The held records that a 404 removed.
+}
+
+pub data Revision { previous: Record, current: Record }
 
 pub data Problem { id: Text, cause: Cause }
 
@@ -28,36 +34,59 @@ pub Problem is Shown {
   }
 }
 
-// Fetches the benchmarks that the book lacks, and goes on past those that fail. It stops fetching
-// if the register is busy or down, or no turn comes in time. Fill the book again to get the rest.
-pub fn fill(take book: Book, ids: [Text]) -> Filled uses grants.Site, Pace, Clock, tasks {
+// Fetches the benchmarks that the book lacks, or that it fetched before `fresh_since`, and goes on
+// past those that fail. It stops fetching if the register is busy or down, or no turn comes in
+// time. Fill the book again to get the rest.
+pub fn fill(take book: Book, ids: [Text], fresh_since: Date? = none) -> Filled
+    uses grants.Site, Pace, Clock, tasks {
   var filled = Filled { book, report: Report {} }, handled = Set<Text>(), progress = Progress {}
   for id in ids {
     if handled.has(id) { continue }
     handled.add(id)
 
     name = Name.of(id) else {
-      filled.report.problems.push(Problem { id, cause: :failed(:invalid_id) })
+      filled.note_problem(id, :failed(:invalid_id))
       continue
     }
 
-    if filled.book.get(id) is not none { continue }
+    if filled.book.get(id) is some(held) and is_fresh(held, fresh_since) { continue }
     if progress.has_stopped {
-      filled.report.problems.push(Problem { id, cause: :not_tried })
+      filled.note_problem(id, :not_tried)
       continue
     }
 
     published = fetch(name) catch error {
-      filled.report.problems.push(Problem { id, cause: :failed(error.reason) })
+      filled.note_problem(id, :failed(error.reason))
+      if error.reason is :unknown { filled.withdraw(id) }
       progress = progress.after_failure(error.reason)
       continue
     }
 
-    filled.book.put(Entry { record: published, fetched_on: time.date(Clock.now()) })
+    filled.keep(Entry { record: published, fetched_on: time.date(Clock.now()) })
     progress = Progress {}
   }
 
   filled
+}
+
+fn is_fresh(held: Entry, fresh_since: Date?) -> Bool {
+  if fresh_since is some(day) { held.fetched_on >= day } else { true }
+}
+
+fn Filled.note_problem(edit self, id: Str, take cause: Cause) {
+  @report.problems.push(Problem { id, cause })
+}
+
+fn Filled.keep(edit self, entry: Entry) {
+  if @book.get(entry.record.id) is some(held) and held.record != entry.record {
+    @report.revised.push(Revision { previous: held.record, current: entry.record })
+  }
+
+  @book.put(entry)
+}
+
+fn Filled.withdraw(edit self, id: Str) {
+  if @book.remove(id) is some(held) { @report.withdrawn.push(held.record) }
 }
 
 type Progress { outages_in_a_row: Int = 0, has_stopped: Bool = false }

@@ -1,6 +1,6 @@
 // Fills books from the stand-in register, as an importing program's tests would.
 
-import benchmarks { Book, FakeFailure, Problem, Reason, Record, Report, fill, heights_at }
+import benchmarks { Book, FakeFailure, Problem, Reason, Record, Report, Revision, fill, heights_at }
 import clock { FakeClock }
 import grants
 import sim
@@ -142,6 +142,70 @@ test "a filled book is written in order of id, with its fetch days" {
   book = fill(Book.new(), ["B", "A"]).book
   expect book.text() == "control-book 1\n{a} 2027-01-07\n{b} 2027-01-07\nend 2\n"
   expect Book.parse(book.text()) == book
+}
+
+const d = "D R1 2020-01-01 4000000 1000 0 0"
+const e = "E R1 2020-01-01 3000000 1000 0 0"
+const new_year = Date { year: 2027, month: 1, day: 1 }
+
+fn book_of(lines: [Str]) -> Book {
+  Book.parse("control-book 1\n{lines.join("\n")}\nend {lines.size}\n")
+}
+
+test "a refresh replaces, removes or leaves each stale record, and reports what changed" {
+  new_a = a.replace("5000000", "4999000")
+  publish([new_a, b, d, e])
+  grants.Site.fail_next("D", :status(500))
+  ids: List<Text> = ["A", "B", "C", "D", "E"]
+  book = book_of([
+    "{a} 2026-12-01",
+    "{b} 2026-12-01",
+    "{c} 2026-12-01",
+    "{d} 2026-12-01",
+    "{e} 2027-01-01",
+  ])
+
+  unrefreshed = fill(book, ids)
+  expect grants.Site.asked == []
+  expect unrefreshed.book == book and unrefreshed.report == Report {}
+
+  filled = fill(book, ids, fresh_since: new_year)
+  expect grants.Site.asked == ["A", "B", "C", "D"]
+  expect filled.book
+    == book_of(["{new_a} 2027-01-07", "{b} 2027-01-07", "{d} 2026-12-01", "{e} 2027-01-01"])
+  expect filled.report == Report {
+    problems: [failed("C", :unknown), failed("D", :status(500))],
+    revised: [Revision { previous: Record.parse(a), current: Record.parse(new_a) }],
+    withdrawn: [Record.parse(c)],
+  }
+}
+
+test "no failure but a 404 touches a held record" {
+  publish([a])
+  failure: FakeFailure =
+    each(:busy(1s), :status(410), :status(503), :timed_out, :cut_short, :body("{b}\n"))
+  grants.Site.fail_next("A", failure)
+  book = book_of(["{a} 2026-12-31"])
+
+  filled = fill(book, ["A"], new_year)
+  expect filled.book == book
+  expect filled.report.problems.map(problem => problem.id) == ["A"]
+  expect filled.report.revised == [] and filled.report.withdrawn == []
+}
+
+test "a record that's stale but wasn't asked for, or wasn't tried, stays" {
+  grants.Site.fail_next("A", :busy(1s))
+  book = book_of(["{a} 2026-12-01", "{b} 2026-12-01", "{c} 2026-12-01"])
+  filled = fill(book, ["A", "B"], new_year)
+  expect filled.book == book
+  expect filled.report.problems[1..] == not_tried(["B"])
+}
+
+test "a fresh-since day in the future has each benchmark fetched once" {
+  publish([a])
+  filled = fill(book_of(["{a} 2030-01-01"]), ["A", "A"], Date { year: 9999, month: 12, day: 31 })
+  expect grants.Site.asked == ["A"]
+  expect filled.book == book_of(["{a} 2027-01-07"])
 }
 
 // Each answer takes two seconds.
