@@ -39,7 +39,9 @@ pub Problem is Shown {
 // time. Fill the book again to get the rest.
 pub fn fill(take book: Book, ids: [Text], fresh_since: Date? = none) -> Filled
     uses grants.Site, Pace, Clock, tasks {
-  var filled = Filled { book, report: Report {} }, handled = Set<Text>(), progress = Progress {}
+  var filled = Filled { book, report: Report {} }
+  var handled = Set<Text>()
+  var progress = Progress.going(0)
   for id in ids {
     if handled.has(id) { continue }
     handled.add(id)
@@ -50,7 +52,7 @@ pub fn fill(take book: Book, ids: [Text], fresh_since: Date? = none) -> Filled
     }
 
     if filled.book.get(id) is some(held) and is_fresh(held, fresh_since) { continue }
-    if progress.has_stopped {
+    :going(outages) = progress else {
       filled.note_problem(id, :not_tried)
       continue
     }
@@ -58,12 +60,12 @@ pub fn fill(take book: Book, ids: [Text], fresh_since: Date? = none) -> Filled
     published = fetch(name) catch error {
       filled.note_problem(id, :failed(error.reason))
       if error.reason is :unknown { filled.withdraw(id) }
-      progress = progress.after_failure(error.reason)
+      progress = after_failure(outages, error.reason)
       continue
     }
 
     filled.keep(Entry { record: published, fetched_on: time.date(Clock.now()) })
-    progress = Progress {}
+    progress = :going(0)
   }
 
   filled
@@ -89,12 +91,14 @@ fn Filled.withdraw(edit self, id: Str) {
   if @book.remove(id) is some(held) { @report.withdrawn.push(held.record) }
 }
 
-type Progress { outages_in_a_row: Int = 0, has_stopped: Bool = false }
+// How many of the latest fetches, in a row, found the register down.
+type Outages = Int where 0 <= it < max_outages
+type Progress = going(Outages) | stopped
 
-fn Progress.after_failure(self, reason: Reason) -> Progress {
-  outages_in_a_row = if is_outage(reason) { @outages_in_a_row + 1 } else { 0 }
-  has_stopped = reason is :busy(_) | :no_turn(_) or outages_in_a_row >= max_outages
-  Progress { outages_in_a_row, has_stopped }
+fn after_failure(outages: Outages, reason: Reason) -> Progress {
+  if reason is :busy(_) | :no_turn(_) { return :stopped }
+  if not is_outage(reason) { return :going(0) }
+  if outages + 1 < max_outages { :going(outages + 1) } else { :stopped }
 }
 
 fn is_outage(reason: Reason) -> Bool {
