@@ -1,6 +1,6 @@
 # benchmarks
 
-A Stet package that fetches benchmark heights of record from a register, and carries each to the day of observation by its subsidence rate. It refuses benchmarks from mixed datum realizations, and stays within the register's request rate.
+A Stet package that fetches benchmark heights of record from a register, and carries each to the day of observation by its subsidence rate. It refuses benchmarks from mixed datum realizations, and stays within the register's request rate. A job's records can be kept in a control book, and carried from there with no network.
 
 ## Using it
 Add it with `stet add DIR survey/benchmarks`, where DIR is this folder. In your package.stet, put `may use Clock, grants.Site, tasks` below its entry, and `may connect to $REGISTER_URL` in your program's limits. The package can reach only the register that you lend it.
@@ -38,7 +38,7 @@ fn main() {
 | `carry_all(records, observed)` | Carries records that you already have, with no network |
 | `Record.parse(line)`, `record.line()` | Read and write the register's format |
 
-A request gives all of its heights or none. `MixedRealizations` lists its benchmarks by realization, in `ids_by_realization`. `FetchError` has the `id` that couldn't be fetched, and a `reason` (see register.stet). Nothing is retried.
+Each of those requests gives all of its heights or none. `MixedRealizations` lists its benchmarks by realization, in `ids_by_realization`. `FetchError` has the `id` that couldn't be fetched, and a `reason` (see register.stet). Nothing is retried.
 
 A carried height is `height + rate × days`, with a half micrometre rounded away from zero. Its standard uncertainty is `√(height sigma² + (rate sigma × days)²)`, rounded up to a micrometre.
 
@@ -60,6 +60,71 @@ test "a sinking benchmark, once the register is back" with benchmarks {
   expect grants.Site.asked == ["A1", "A1"]
 }
 ```
+
+## A control book
+A `Book` holds a job's records, each with the UTC day on which it was fetched. You can fill it over several tries, save it, refresh it and use it offline. This program fetches only what its saved book lacks, so run it again if it reports a problem. It also needs `may edit job.book` in its limits.
+
+```stet
+import grants
+import io
+import settings
+import survey/benchmarks { Book, Pace, Pacer }
+import time { Date }
+import web
+
+fn main() {
+  ids: List<Text> = ["HV1041", "PL-7"]
+  with Pace = Pacer.new() { fill_and_save(ids) }
+
+  // From here on, it needs no network.
+  book = Book.parse(io.read("job.book"))
+  day = Date { year: 2027, month: 2, day: 1 }
+  for height in book.heights(ids.map(id => (id, day))) {
+    Console.print("{height.carried.height_um} µm from {height.record.line()}, {height.fetched_on}")
+  }
+}
+
+fn fill_and_save(ids: [Text]) {
+  url = settings.url("REGISTER_URL") else fail settings.invalid("REGISTER_URL", "it isn't set")
+  register = web.Client { site: web.site(url), network: web.Network { reuse: :never } }
+  rule = grants.get("/benchmarks/").with_subpaths(ids.size)
+  book = if io.exists("job.book") { Book.parse(io.read("job.book")) } else { Book.new() }
+
+  with grants.Site = grants.allow(register, [rule]) {
+    filled = benchmarks.fill(book, ids, fresh_since: Date { year: 2027, month: 1, day: 1 })
+    for problem in filled.report.problems { Log.line("{problem}") }
+    for change in filled.report.revised {
+      Log.line("revised from {change.previous.line()} to {change.current.line()}")
+    }
+
+    for record in filled.report.withdrawn { Log.line("withdrawn: {record.line()}") }
+    io.save("job.book", filled.book.text())
+  }
+}
+```
+
+| Call | What it does |
+|-|-|
+| `Book.new()` | Makes an empty book |
+| `fill(book, ids, fresh_since)` | Fetches each id that the book lacks, or whose fetch day is before the optional `fresh_since`. It never fails, and returns the filled `book` and a `report` |
+| `book.heights(pairs)` | Returns a `BookHeight` for each id and day of observation, in order: the `carried` height, its `record` and `fetched_on` |
+| `book.entries()` | Lists each `record` with its `fetched_on`, in order of id |
+| `book.text()`, `Book.parse(text)` | Write and read the book. `parse` also takes a file's bytes |
+
+**Filling.** Each id is handled once, in order of first mention, and a fill shares the rate and the pauses with your other requests. A good answer replaces any held record and its fetch day, a 404 removes it, and any other failure leaves it alone. The report has three lists, each in that order:
+- `problems` has each `id` that's invalid or wasn't fetched though it needed to be. Its `cause` is `:failed(reason)`, with the reason that a `FetchError` would have, or `:not_tried`.
+- `revised` has the `previous` and `current` record of each benchmark whose record changed.
+- `withdrawn` has each record that a 404 removed.
+
+Fetching stops after `:busy` or `:no_turn`, or after three fetches in a row that each fail as `:no_answer` or with a status of 500 or more. To give a fill a deadline, call it inside `tasks.limit_waits`. It returns what it has fetched by then.
+
+**Heights** are refused as `NotInBook`, which names the `ids` that the book lacks, or else as `MixedRealizations`. Only the records that you ask for count.
+
+**The text** is a header, each record's line with its fetch day in byte order of id, and a count. Every line ends in a line feed, so don't let it be stored with CR LF. Any other text is refused as a `BookError`, with its `flaw` (see book_text.stet) and the number of the first `line` that's wrong, unfinished or missing.
+
+    control-book 1
+    HV1041 RVD2011 2011-06-15 12345678 2000 -13690 550 2027-01-07
+    end 1
 
 ## The demo
 demo/main.stet prints heights, and demo/register is a sample register that any file server can serve. Add `OLD-88` to see a refusal.

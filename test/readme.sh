@@ -1,6 +1,6 @@
 #!/bin/sh
 # Adds the package to a new project with just the grants that README.md gives, and tries README.md's
-# two examples there.
+# examples there.
 set -e
 
 package=$(pwd)
@@ -22,3 +22,8 @@ example 2 > src/main.tests
 
 stet test > "$work/tested" 2>&1 || { cat "$work/tested"; exit 1; }
 grep -q '1 test passed' "$work/tested"
+
+# The control book's example needs one more limit. test/book.py runs it.
+sed -i 's/^  may connect to $REGISTER_URL$/&\n  may edit job.book/' package.stet
+example 3 > src/main.stet
+stet check

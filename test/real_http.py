@@ -59,7 +59,7 @@ def build_text(source, folder):
     return build(f"{folder}/main.stet", f"{folder}/main")
 
 
-def run(command, serve):
+def run(command, serve, folder=None):
     """Runs a command against a register that calls `serve` for each connection.
 
     Returns how the command ended, and the id of each request that the register read.
@@ -69,7 +69,9 @@ def run(command, serve):
         threading.Thread(target=server.serve_forever, args=[0.005]).start()
         env = {**os.environ, "REGISTER_URL": f"http://127.0.0.1:{server.server_address[1]}"}
         try:
-            ended = subprocess.run(command, env=env, capture_output=True, text=True, timeout=60)
+            ended = subprocess.run(
+                command, cwd=folder, env=env, capture_output=True, text=True, timeout=60
+            )
         finally:
             server.shutdown()
 

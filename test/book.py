@@ -1,0 +1,82 @@
+#!/usr/bin/env python3
+"""Runs README.md's control book example over real HTTP, as it is and with 50,000 benchmarks."""
+
+import datetime
+import os
+import pathlib
+
+from real_http import build_text, record_of, run, sized, work_folder
+
+IDS = '["HV1041", "PL-7"]'
+
+
+def example():
+    source = pathlib.Path("README.md").read_text("utf-8").split("```stet\n")[3].split("```")[0]
+    assert IDS in source
+    return source.replace("import survey/benchmarks", "import benchmarks")
+
+
+def register(statuses):
+    def serve(connection):
+        for id in connection.requests():
+            connection.send(sized(statuses[id], b"") if id in statuses else record_of(id))
+
+    return serve
+
+
+def line_of(id, height_um=1_000_000):
+    return f"{id} R1 2020-01-01 {height_um} 2000 0 0"
+
+
+def text_of(lines):
+    return "".join(f"{line}\n" for line in ["control-book 1", *sorted(lines), f"end {len(lines)}"])
+
+
+def today():
+    return datetime.datetime.now(datetime.timezone.utc).date().isoformat()
+
+
+def fills_over_two_tries(program, book):
+    first_day = today()
+    ended, seen = run([program], register({"HV1041": 503}), book.parent)
+    assert (ended.returncode, seen) == (1, ["HV1041", "PL-7"]), ended
+    assert "status 503" in ended.stderr and "lacks HV1041" in ended.stderr, ended
+    assert book.read_text() in [text_of([f"{line_of('PL-7')} {day}"]) for day in (first_day, today())]
+
+    # A day that's fresh whatever this machine's clock says.
+    book.write_text(text_of([f"{line_of('PL-7')} 2027-01-01"]))
+    ended, seen = run([program], register({}), book.parent)
+    assert (ended.returncode, ended.stderr, seen) == (0, "", ["HV1041"]), ended
+    assert ended.stdout.splitlines()[1:] == [f"1000000 µm from {line_of('PL-7')}, 2027-01-01"], ended
+
+
+def keeps_a_damaged_book(program, book):
+    damaged = book.read_text()[:-1]
+    book.write_text(damaged)
+    ended, seen = run([program], register({}), book.parent)
+    assert (ended.returncode, seen, book.read_text()) == (1, [], damaged), ended
+    assert "can't read line 4 of the control book" in ended.stderr, ended
+
+
+def refreshes_a_large_book(program, book):
+    ids = [f"B{n}" for n in range(50_000)]
+    stale = ids[::1000]
+    lines = {id: f"{line_of(id)} 2027-01-01" for id in ids}
+    lines |= {id: f"{line_of(id, height_um=5)} 2026-12-31" for id in stale}
+    book.write_text(text_of(lines.values()))
+
+    ended, seen = run([program], register({}), book.parent)
+    assert (ended.returncode, seen) == (0, stale), ended.stderr
+    assert ended.stderr.count("revised from") == len(stale), ended.stderr
+    heights = [line.split(",")[0] for line in ended.stdout.splitlines()]
+    assert heights == [f"1000000 µm from {line_of(id)}" for id in ids]
+
+
+with work_folder() as work:
+    book = pathlib.Path(work, "job.book")
+    program = os.path.abspath(build_text(example(), f"{work}/example"))
+    fills_over_two_tries(program, book)
+    keeps_a_damaged_book(program, book)
+
+    large = example().replace(IDS, 'List.filled_by(50_000, n => "B{n}")')
+    refreshes_a_large_book(os.path.abspath(build_text(large, f"{work}/large")), book)
