@@ -15,15 +15,68 @@ pub NotInBook is Shown {
 // Returns a height for each pair of an id and its day of observation, in the same order.
 pub fn Book.heights(self, observations: [(Text, Date)]) -> List<BookHeight>
     fails NotInBook | MixedRealizations {
+  claim (fails NotInBook { .. }) == any pair in observations { not @by_id.has(pair.0) }
+  claim if fails NotInBook(refusal) { @lacks_exactly(refusal.ids, observations) }
+
+  claim if fails MixedRealizations(mixed) {
+    records = @records_for(observations)
+    not datum.share_a_realization(records)
+      and datum.names_exactly(mixed.ids_by_realization, records)
+  }
+
+  claim if succeeds {
+    result.size == observations.size
+      and every i in 0..result.size { @gives(result[i], observations[i].0, observations[i].1) }
+  }
+
+  // Heights that can't be compared never end up in one answer.
+  claim if succeeds {
+    every a in result {
+      every b in result { a.carried.realization == b.carried.realization }
+    }
+  }
+
   var lacking = Set<Text>()
-  for (id, _) in observations {
+  for at, (id, _) in observations {
+    invariant every named in lacking {
+      not @by_id.has(named) and any pair in observations { pair.0 == named }
+    }
+
+    invariant every pair in observations[..at] { @by_id.has(pair.0) or lacking.has(pair.0) }
+
     if not @by_id.has(id) { lacking.add(id) }
   }
 
   if not lacking.is_empty() { fail NotInBook { ids: lacking.keys() } }
 
-  datum.require_one_realization(observations.map(((id, _)) => @by_id[id].record))
+  datum.require_one_realization(@records_for(observations))
   observations.map(((id, observed)) => @by_id[id].height_at(observed))
+}
+
+fn Book.records_for(self, observations: [(Text, Date)]) -> List<Record> {
+  require every pair in observations { @by_id.has(pair.0) }
+  claim result.size == observations.size
+  claim every i in 0..result.size { result[i] == @by_id[observations[i].0].record }
+
+  observations.map(((id, _)) => @by_id[id].record)
+}
+
+spec fn Book.lacks_exactly(self, ids: [Text], observations: [(Text, Date)]) -> Bool {
+  omits_none = every pair in observations { @by_id.has(pair.0) or ids.has(pair.0) }
+  invents_none = every id in ids {
+    not @by_id.has(id) and any pair in observations { pair.0 == id }
+  }
+
+  omits_none and invents_none
+}
+
+// The height is for this id, and is carried from the very record and fetch day that it names.
+spec fn Book.gives(self, height: BookHeight, id: Text, observed: Date) -> Bool {
+  height.carried.id == id
+    and @by_id.get(id) is some(held)
+    and held.record == height.record
+    and held.fetched_on == height.fetched_on
+    and carry.is_carried(height.carried, height.record, observed)
 }
 
 fn Entry.height_at(self, observed: Date) -> BookHeight {
