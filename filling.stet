@@ -39,10 +39,50 @@ pub Problem is Shown {
 // time. Fill the book again to get the rest.
 pub fn fill(take book: Book, ids: [Text], fresh_since: Date? = none) -> Filled
     uses grants.Site, Pace, Clock, tasks {
+  // No id is dropped, and no record goes or changes, without a word in the report.
+  claim every id in ids { is_accounted_for(id, result, book, fresh_since) }
+  claim every id: Text { is_as_reported(id, result, book) }
+
+  // Each good answer is kept.
+  claim every fetch(id) returned answer { result.book.get(id)?.record == answer }
+
+  // The report makes nothing up, and only a 404 withdraws a record.
+  claim every problem in result.report.problems { ids.has(problem.id) and is_true(problem) }
+  claim every gone in result.report.withdrawn { was_unknown(gone.id) }
+
+  claim before fetch(id) { ids.has(id) and not fetch(id) called }
+  claim before fetch(id) { not needs_no_fetch(id, book, fresh_since) }
+  claim before fetch(_) { not was_told_to_stop() }
+  claim before grants.Site.send(_, path, _) { is_first_request_for_one_of(ids, path) }
+  claim before grants.Site.send(_, _, _) { last Pace.take_turn returned :allowed(_) }
+
+  // It sets no deadline of its own, and only a fetch takes a turn, ends one or starts a pause.
+  claim never uses tasks except [fetch]
+  claim never uses Pace except [fetch]
+
+  spec given = book
   var filled = Filled { book, report: Report {} }
   var handled = Set<Text>()
   var progress = Progress.going(0)
-  for id in ids {
+  for at, id in ids {
+    invariant every earlier in ids[..at] { handled.has(earlier) }
+    invariant every fetch(name) returned _ { handled.has(name) }
+    invariant every fetch(name) failed _ { handled.has(name) }
+    invariant every grants.Site.send(_, path, _) returned _ {
+      any name in handled { path == "/benchmarks/" + name }
+    }
+
+    invariant if progress is :stopped { fetch failed _ } else { not was_told_to_stop() }
+    invariant every other: Text {
+      handled.has(other) or filled.book.get(other) == given.get(other)
+    }
+
+    invariant every other in handled { is_accounted_for(other, filled, given, fresh_since) }
+    invariant every other: Text { is_as_reported(other, filled, given) }
+    invariant every fetch(name) returned answer { filled.book.get(name)?.record == answer }
+    invariant every problem in filled.report.problems { ids.has(problem.id) and is_true(problem) }
+    invariant every gone in filled.report.withdrawn { was_unknown(gone.id) }
+
     if handled.has(id) { continue }
     handled.add(id)
 
@@ -69,6 +109,49 @@ pub fn fill(take book: Book, ids: [Text], fresh_since: Date? = none) -> Filled
   }
 
   filled
+}
+
+spec fn is_accounted_for(id: Text, filled: Filled, book: Book, fresh_since: Date?) -> Bool {
+  is_kept = needs_no_fetch(id, book, fresh_since) and filled.book.get(id) == book.get(id)
+  is_new = filled.book.get(id) is some(held) and was_fetched(held.record)
+  is_kept or is_new or any problem in filled.report.problems { problem.id == id }
+}
+
+spec fn needs_no_fetch(id: Text, book: Book, fresh_since: Date?) -> Bool {
+  book.get(id) is some(held) and not (fresh_since is some(day) and held.fetched_on < day)
+}
+
+// What the book has for this id is as it was, or came from the register. The report has any record
+// that's no longer there.
+spec fn is_as_reported(id: Text, filled: Filled, book: Book) -> Bool {
+  if filled.book.get(id) == book.get(id) {
+    true
+  } else if filled.book.get(id) is some(held) {
+    was_fetched(held.record)
+      and if book.get(id) is some(lost) and lost.record != held.record {
+        filled.report.revised.has(Revision { previous: lost.record, current: held.record })
+      } else {
+        true
+      }
+  } else {
+    book.get(id) is some(lost) and filled.report.withdrawn.has(lost.record)
+  }
+}
+
+spec fn is_true(problem: Problem) -> Bool {
+  match problem.cause {
+    :failed(:invalid_id) => not record.is_name(problem.id)
+    :failed(reason) => any fetch(id) failed error { id == problem.id and error.reason == reason }
+    :not_tried => fetch failed _
+  }
+}
+
+spec fn was_unknown(id: Text) -> Bool {
+  any fetch(name) failed error { name == id and error.reason is :unknown }
+}
+
+spec fn was_told_to_stop() -> Bool {
+  any fetch(_) failed error { error.reason is :busy(_) | :no_turn(_) }
 }
 
 fn is_fresh(held: Entry, fresh_since: Date?) -> Bool {
