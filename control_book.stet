@@ -2,7 +2,7 @@
 
 must only panic explicitly
 
-part book_heights, book_text
+part book_heights, book_text, book_text_laws
 
 import time { Date }
 import ./carry { Carried }
@@ -23,7 +23,23 @@ pub Book is Equal
 pub fn Book.new() -> Book { Book { by_id: Map() } }
 
 // Lists the records with their fetch days, in byte order of id.
-pub fn Book.entries(self) -> List<Entry> { @by_id.values().sorted_by(entry => entry.record.id[..]) }
+pub fn Book.entries(self) -> List<Entry> {
+  claim is_ascending(result) and @holds_exactly(result)
+
+  @by_id.values().sorted_by(entry => entry.record.id[..])
+}
+
+spec fn is_ascending(entries: [Entry]) -> Bool {
+  every j in 0..entries.size {
+    every i in 0..j { entries[i].record.id < entries[j].record.id }
+  }
+}
+
+spec fn Book.holds_exactly(self, entries: [Entry]) -> Bool {
+  invents_none = every entry in entries { @by_id.get(entry.record.id) == entry }
+  omits_none = every _, entry in @by_id { entries.has(entry) }
+  invents_none and omits_none
+}
 
 internal fn Book.get(self, id: Str) -> read Entry? { @by_id.get(id) }
 
