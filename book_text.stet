@@ -51,7 +51,6 @@ pub fn Book.text(self) -> Text {
     invariant starts_to_spell(text.parts('\n'), entries[..at])
 
     proof is_one_line(entry)
-    proof line_is_added(text, entry.line())
     text.add("{entry.line()}\n")
   }
 

@@ -27,9 +27,6 @@ proof fn one_listing(book: Book, a: [Entry], b: [Entry]) {
   require book.holds_exactly(a), is_ascending(a), book.holds_exactly(b), is_ascending(b)
   claim a == b
 
-  prove every entry in a { b.has(entry) }
-  prove every entry in b { a.has(entry) }
-
   same_members_sorted(a, b, (x, y) => x.record.id < y.record.id)
 }
 
@@ -37,12 +34,9 @@ proof fn one_spelling(a: [u8], b: [u8], entries: [Entry]) {
   require spells(a.parts('\n'), entries), spells(b.parts('\n'), entries)
   claim a == b
 
-  prove every i in 1..entries.size + 1 { a.parts('\n')[i] == entries[i - 1].line() }
-  prove every i in 1..entries.size + 1 { b.parts('\n')[i] == entries[i - 1].line() }
   prove a.parts('\n') == b.parts('\n')
 
   parts_rejoin(a, a.parts('\n'), "\n")
-  parts_rejoin(b, b.parts('\n'), "\n")
 }
 
 // The shorter book's last line would be one of the longer book's lines, and not its last.
@@ -50,18 +44,7 @@ proof fn no_book_extends_another(text: [u8], size: Int, entries: [Entry], fewer:
   require 0 <= size < text.size, spells(text.parts('\n'), entries)
   claim not spells(text[..size].parts('\n'), fewer)
 
-  if spells(text[..size].parts('\n'), fewer) {
-    lines_are_kept(text[..size], text[size..])
-    prove text[..size] + text[size..] == text
-    prove text.parts('\n')[fewer.size + 1] == "end " + signed_decimal(fewer.size)
-    if fewer.size < entries.size {
-      prove text.parts('\n')[fewer.size + 1] == entries[fewer.size].line()
-      prove text.parts('\n')[fewer.size + 1].starts_with("end")
-    } else {
-      prove text[size..].parts('\n') == [""]
-      parts_rejoin(text[size..], text[size..].parts('\n'), "\n")
-    }
-  }
+  if spells(text[..size].parts('\n'), fewer) { lines_are_kept(text[..size], text[size..]) }
 }
 
 proof fn lines_are_kept(text: [u8], more: [u8]) {
@@ -72,7 +55,13 @@ proof fn lines_are_kept(text: [u8], more: [u8]) {
   claim (text + more).parts('\n') == lines[..lines.size - 1] + more.parts('\n')
 }
 
-proof fn is_one_line(entry: Entry) { claim not entry.line().bytes.has('\n') }
+proof fn is_one_line(entry: Entry) {
+  claim not entry.line().bytes.has('\n')
+
+  // These steps keep the search short.
+  record.line_has_no_line_feed(entry.record)
+  prove not time.date_text(entry.fetched_on).has('\n')
+}
 
 proof fn line_is_added(text: [u8], line: [u8]) {
   spec lines = text.parts('\n')

@@ -115,6 +115,15 @@ pub proof fn line_parses_back(record: Record) {
   prove record.line().parts(' ') == fields
 }
 
+pub proof fn line_has_no_line_feed(record: Record) {
+  claim not record.line().bytes.has('\n')
+
+  // These steps keep the search short.
+  prove not record.id.bytes.has('\n') and not record.realization.bytes.has('\n')
+  prove not time.date_text(record.epoch).has('\n')
+  prove every field in record.fields() { not field.has('\n') }
+}
+
 proof fn number_is_a_field(number: Int) {
   claim not signed_decimal(number).has(' ')
   claim parsed_int(signed_decimal(number)) == some(number)
