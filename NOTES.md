@@ -1,7 +1,7 @@
 # Notes
 
 ## Open questions
-None.
+1. **If I type one id in two ways, should a report or a refusal name both?** `gone-1` and `GONE-1` are taken to be one id that's repeated, so it's named once, as I first typed it. That goes for an invalid id too. To find every mention in a field file, search it without regard to case.
 
 ## Rules that must always hold
 1. I never get heights from two datum realizations in one answer. The refusal tells me which benchmarks conflict.
@@ -9,13 +9,15 @@ None.
 3. Each height that I get is for the benchmark that I asked for, and none is left out.
 4. An uncertainty is never smaller than the record implies.
 5. A register record that I parse and write back is the same text.
-6. No benchmark is fetched twice in one of my requests, whatever becomes of a connection.
+6. No benchmark is fetched twice in one of my requests, however I type its id and whatever becomes of a connection.
 7. My Pacer's requests, fills among them, stay within the register's rate, however many of my tasks are asking.
-8. My request fails with `FetchError` only if an id is invalid or a fetch failed, and the error names that id.
+8. My request fails with `FetchError` only if an id is invalid or a fetch failed, and the error names that id as I typed it.
 9. When a fetch of mine fails as `:busy`, the pause is longer than zero, and none of my tasks gets a turn until it's over.
 10. After a fill, each id that I asked for needed no fetch, was just fetched, or is listed with its reason.
 11. No record leaves my book or changes unless the fill's report says so.
 12. A book that I write and read back is the same book, and text that's cut short is never read as a book.
+13. A benchmark's height and uncertainty are the same whether I type its id in small letters or in capitals.
+14. If my ids have no small letters, they're used and named exactly as I typed them.
 
 ## Other rules
 - The protocol and the rate are README.md's. So a benchmark's rate is in nanometres a day, and negative for sinking.
@@ -27,7 +29,8 @@ None.
 - The request rate is for each Pacer. A second `Pacer.new`, another process or a restart shares no count, and the package needs no file.
 - Nothing is kept between requests, except in a book that I pass in, so a later one sees a revised record.
 - An id that's repeated gets its height each time, and an empty request gets an empty answer.
-- Except in a fill, every id is checked before anything is sent. Small letters are refused, and not turned into capitals.
+- Except in a fill, every id is checked before anything is sent.
+- In the ids that I give, a to z stand for their capitals, and nothing else is forgiven. Ids that differ only in that way are the same id, in all of these rules.
 - Benchmarks are fetched one at a time, in order. Except in a fill, the first that fails ends the request, even if those before it already mix realizations.
 - A 429, or a 503 with Retry-After, fails the request as `:busy`, and holds up every task's next fetch for that time. That's a minute if a 429 gives none, and a day at most.
 - A Retry-After that comes to no time, such as 0 or a date that has passed by this machine's clock, counts as not given. So its 429 pauses for a minute, and its 503 fails as `:status(503)` and starts no pause.
