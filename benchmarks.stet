@@ -37,11 +37,12 @@ pub type BookError = control_book.BookError
 pub type Flaw = control_book.Flaw
 
 // Fetches these benchmarks, and returns each as it stands on the day of observation. There's one
-// height for each id, in the same order, though an id that's repeated is fetched only once.
+// height for each id, in the same order, though an id that's repeated is fetched only once. In an
+// id, a to z stand for their capitals.
 pub fn heights_at(ids: [Text], observed: Date) -> List<Carried> fails FetchError | MixedRealizations
     uses grants.Site, Pace, Clock, tasks {
   claim if succeeds {
-    result.size == ids.size and every i in 0..ids.size { result[i].id == ids[i] }
+    result.size == ids.size and every i in 0..ids.size { result[i].id == ids[i].upper_ascii() }
   }
 
   claim if succeeds {

@@ -86,7 +86,7 @@ test "an empty request sends nothing" {
 }
 
 test "an id that can't be valid is refused before anything is sent" {
-  id = each("", "a", "A ", "..", "A/B", "A?x=1")
+  id = each("", "a!", "A ", "..", "A/B", "A?x=1")
   expect heights_at(["A", id], observed) fails FetchError { id, reason: :invalid_id }
   expect asked() == []
 }

@@ -7,7 +7,7 @@ must only panic explicitly
 import time { Date }
 
 // Identifies a benchmark or a datum realization. Small letters aren't allowed, so that a benchmark
-// has only one spelling.
+// has only one spelling. An id that a caller typed is put in capitals before it's used as one.
 pub type Name = Text where is_name(it)
 
 // The register's format gives a length 11 digits, which is 100 km, and a rate 9, which is 1 m a

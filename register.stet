@@ -13,6 +13,7 @@ pub const service: Str = "benchmark-register"
 // The most bytes of an answer's body that are read. A record is little over 100.
 const max_answer_size = 65_536
 
+// The id is as the caller first typed it.
 pub data FetchError { id: Text, reason: Reason }
 
 pub type Reason =
@@ -29,7 +30,7 @@ pub type Reason =
 pub FetchError is Shown {
   fn text(self) -> Text {
     why = match @reason {
-      :invalid_id => "an id is 1 to 32 capitals, digits and hyphens"
+      :invalid_id => "an id is 1 to 32 letters, digits and hyphens"
       :unknown => "the register has no such benchmark"
       :no_turn(:timed_out) => "the register's rate allows no request before the deadline"
       :no_turn(_) => "it was canceled before its turn came"
@@ -47,6 +48,7 @@ pub FetchError is Shown {
 
 // Returns the published record for each id, in order, whatever their realizations. It stops at the
 // first that can't be fetched. Use it with `carry_all` to carry the same records to several days.
+// In an id, a to z stand for their capitals.
 pub fn fetch_records(ids: [Text]) -> List<Record> fails FetchError
     uses grants.Site, Pace, Clock, tasks {
   claim if succeeds { are_records_of(result, ids) }
@@ -58,10 +60,10 @@ pub fn fetch_records(ids: [Text]) -> List<Record> fails FetchError
 
   // Nothing is fetched for a request that has an invalid id, or after a fetch has failed.
   claim before fetch(_) {
-    fetch never failed and every id in ids { record.is_name(id) }
+    fetch never failed and every id in ids { record.is_name(id.upper_ascii()) }
   }
 
-  claim before fetch(id) { ids.has(id) and not fetch(id) called }
+  claim before fetch(name) { is_asked_for(name, ids) and not fetch(name) called }
   claim before grants.Site.send(_, path, _) { is_first_request_for_one_of(ids, path) }
   claim before grants.Site.send(_, _, _) { last Pace.take_turn returned :allowed(_) }
 
@@ -72,10 +74,10 @@ pub fn fetch_records(ids: [Text]) -> List<Record> fails FetchError
   claim never uses Pace except [fetch]
 
   // A mistyped id is found before any of the rate is spent.
-  names = ids.map(id => Name.of(id) else fail FetchError { id, reason: :invalid_id })
+  names = ids.map(id => Name.of(id.upper_ascii()) else fail FetchError { id, reason: :invalid_id })
 
   var fetched = Map<Name, Record>(), records = List<Record>()
-  for id in names {
+  for at, id in names {
     invariant every fetch(name) returned _ { fetched.has(name) }
     invariant fetch never failed
     invariant every grants.Site.send(_, path, _) returned _ {
@@ -85,7 +87,10 @@ pub fn fetch_records(ids: [Text]) -> List<Record> fails FetchError
     invariant every _, published in fetched { was_fetched(published) }
     invariant every published in records { was_fetched(published) }
 
-    if not fetched.has(id) { fetched[id] = fetch(id) }
+    if not fetched.has(id) {
+      fetched[id] = fetch(id) catch error { fail FetchError { id: ids[at], reason: error.reason } }
+    }
+
     records.push(fetched[id])
   }
 
@@ -93,18 +98,23 @@ pub fn fetch_records(ids: [Text]) -> List<Record> fails FetchError
 }
 
 spec fn are_records_of(records: [Record], ids: [Text]) -> Bool {
-  records.size == ids.size and every i in 0..ids.size { records[i].id == ids[i] }
+  records.size == ids.size and every i in 0..ids.size { records[i].id == ids[i].upper_ascii() }
+}
+
+spec fn is_asked_for(name: Text, ids: [Text]) -> Bool {
+  any id in ids { id.upper_ascii() == name }
 }
 
 spec fn was_fetched(published: Record) -> Bool {
   any fetch(_) returned answer { answer == published }
 }
 
-// The error names an id of the request, which is invalid or else failed with that very error.
+// The error names an id as it was typed, which is invalid or else failed for that very reason.
 spec fn is_to_blame(error: FetchError, ids: [Text]) -> Bool {
-  has_failed = any fetch(id) failed failure { id == error.id and failure == error }
+  name = error.id.upper_ascii()
+  has_failed = any fetch(id) failed failure { id == name and failure.reason == error.reason }
   ids.has(error.id)
-    and if error.reason is :invalid_id { not record.is_name(error.id) } else { has_failed }
+    and if error.reason is :invalid_id { not record.is_name(name) } else { has_failed }
 }
 
 // A program that's told :busy can't go straight back to the register, from any of its tasks.
@@ -114,7 +124,7 @@ spec fn has_paused_if_busy(error: FetchError) -> Bool {
 
 // This is about what the register sees, whichever function sends it.
 spec fn is_first_request_for_one_of(ids: [Text], path: Str) -> Bool {
-  is_wanted = any id in ids { path == "/benchmarks/" + id }
+  is_wanted = any id in ids { path == "/benchmarks/" + id.upper_ascii() }
   is_wanted and grants.Site.send(_, path, _) never called
 }
 

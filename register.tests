@@ -166,7 +166,7 @@ fn message(reason: Reason) -> Text {
 }
 
 test message {
-  :invalid_id                   => "an id is 1 to 32 capitals, digits and hyphens"
+  :invalid_id                   => "an id is 1 to 32 letters, digits and hyphens"
   :no_turn(:timed_out)          => "the register's rate allows no request before the deadline"
   :no_turn(:shutdown)           => "it was canceled before its turn came"
   :busy(25s)                    => "the register is busy, and asks for a pause of 25s"

@@ -30,6 +30,11 @@ HV1041: 12.267850 m ± 3.712 mm in RVD2011
 END
 [ "$(grep -c 'GET /benchmarks/' "$work/requests")" = 2 ]
 
+# Small letters give the same heights, from two more requests.
+"$work/demo" 2027-01-07 hv1041 Pl-7 HV1041 > "$work/typed"
+diff "$work/heights" "$work/typed"
+[ "$(grep -c 'GET /benchmarks/' "$work/requests")" = 4 ]
+
 # The first argument is part of the message, and the rest are ids.
 expect_refusal() {
   message=$1
@@ -43,5 +48,7 @@ expect_refusal() {
 
 expect_refusal "RVD2011 has HV1041, PL-7; RVD1988 has OLD-88" HV1041 OLD-88 PL-7
 expect_refusal "can't fetch benchmark HV9: the register has no such benchmark" HV1041 HV9
+expect_refusal "can't fetch benchmark hv9: the register has no such benchmark" hv1041 hv9
+expect_refusal "can't fetch benchmark pl_7: an id is 1 to 32 letters, digits and hyphens" pl_7
 expect_refusal "can't fetch benchmark MOVED: the register answered with status 301" MOVED
 [ "$(grep -c 'GET /benchmarks/MOVED' "$work/requests")" = 1 ]

@@ -41,7 +41,7 @@ test "a long request that names each benchmark twice fetches each once, in order
 
 test "a long request that fails names the benchmark at fault" {
   ids = publish(500)
-  expect heights_at(ids + ["b1"], observed) fails FetchError { id: "b1", reason: :invalid_id }
+  expect heights_at(ids + ["b1!"], observed) fails FetchError { id: "b1!", reason: :invalid_id }
   expect grants.Site.asked == []
 
   grants.Site.fail_next("B333", :status(500))

@@ -1,0 +1,102 @@
+// Gives ids in small letters, as an importing program would pass them on from a field file.
+
+import benchmarks { FetchError, MixedRealizations, Name, Reason, Record, fetch_records, heights_at }
+import clock { FakeClock }
+import grants
+import time { Date }
+
+const hv1041 = "HV1041 R1 2027-01-01 5000000 2000 -10000 0"
+const old_88 = "OLD-88 R2 2020-01-01 7000000 1000 0 0"
+const pl_7 = "PL-7 R1 2026-01-01 1000000 300 -500 1000"
+const today = Date { year: 2027, month: 1, day: 7 }
+
+with benchmarks, Clock = FakeClock { ms: (today.start_of_day() + 12h).ms() }
+
+fn publish_job() {
+  for line in [hv1041, old_88, pl_7] { grants.Site.publish(Record.parse(line)) }
+}
+
+test "the register is asked in capitals, and heights and records keep its spelling" {
+  publish_job()
+  heights = heights_at(["hv1041", "Pl-7"], today)
+  expect heights.map(height => "{height.id} {height.height_um} {height.sigma_um}")
+    == ["HV1041 4999940 2000", "PL-7 999815 478"]
+  expect grants.Site.asked == ["HV1041", "PL-7"]
+  expect fetch_records(["hv1041", "Pl-7"]).map(published => published.line()) == [hv1041, pl_7]
+}
+
+test "a benchmark that's typed in several ways is fetched once, and gets the same height" {
+  publish_job()
+  heights = heights_at(["pl-7", "hv1041", "PL-7", "Pl-7"], today)
+  expect grants.Site.asked == ["PL-7", "HV1041"]
+  expect heights == heights_at(["PL-7", "HV1041", "PL-7", "PL-7"], today)
+}
+
+test "a failed fetch names the id as it was typed" {
+  publish_job()
+  expect heights_at(["hv1041", "gone-1", "pl-7"], today) fails FetchError {
+    id: "gone-1",
+    reason: :unknown,
+  }
+
+  expect grants.Site.asked == ["HV1041", "GONE-1"]
+}
+
+test "a failed fetch names the first of an id's spellings" {
+  publish_job()
+  expect fetch_records(["pl-7", "PL-7", "Gone-1", "GONE-1"]) fails FetchError {
+    id: "Gone-1",
+    reason: :unknown,
+  }
+}
+
+test "a refusal for mixed realizations keeps the register's spelling" {
+  publish_job()
+  ids_by_realization: Map<Name, Set<Name>> =
+    Map.of_pairs([("R1", Set.of(["HV1041"])), ("R2", Set.of(["OLD-88"]))])
+  expect heights_at(["hv1041", "old-88"], today) fails MixedRealizations { ids_by_realization }
+}
+
+test "nothing but small letters is forgiven" {
+  id: Text = each("pl 7", "pl_7", "é-1", "ß-1", "ı-1", "ſ-1", "", "a".repeat(33))
+  expect heights_at(["hv1041", id], today) fails FetchError { id, reason: :invalid_id }
+  expect grants.Site.asked == []
+}
+
+expect "{FetchError { id: "pl 7", reason: :invalid_id }}"
+  == "can't fetch benchmark pl 7: an id is 1 to 32 letters, digits and hyphens"
+
+test "an id may be 32 small letters" {
+  id = "z".repeat(32)
+  expect heights_at([id], today) fails FetchError { id, reason: :unknown }
+  expect grants.Site.asked == ["Z".repeat(32)]
+}
+
+test "each of a to z stands for its own capital, and no other character changes" {
+  capitals = "ABCDEFGHIJKLMNOPQRSTUVWXYZ"
+  allowed = "-0123456789{capitals}abcdefghijklmnopqrstuvwxyz"
+  for code in 0..512 {
+    id = "{Char.of(u32(code)) else panic("that's a character")}"
+    reason = if allowed.contains(id) { Reason.unknown } else { :invalid_id }
+    expect fetch_records([id]) fails FetchError { id, reason }
+  }
+
+  expect grants.Site.asked.join("") == "-0123456789{capitals}{capitals}"
+}
+
+test "the register's records still need capitals" {
+  line = hv1041.replace("HV", "hv")
+  expect Record.parse(line) fails :invalid(:id)
+
+  grants.Site.fail_next("HV1041", :body("{line}\n"))
+  expect heights_at(["hv1041"], today) fails FetchError {
+    id: "hv1041",
+    reason: :bad_record(:invalid(:id)),
+  }
+}
+
+test "the stand-in is still set up in capitals" {
+  publish_job()
+  grants.Site.fail_next("hv1041", :status(500))
+  expect heights_at(["hv1041"], today) succeeds
+}
