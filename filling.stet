@@ -19,6 +19,7 @@ pub data Report {
 
 pub data Revision { previous: Record, current: Record }
 
+// The id is as the caller first typed it.
 pub data Problem { id: Text, cause: Cause }
 
 pub type Cause =
@@ -36,11 +37,14 @@ pub Problem is Shown {
 
 // Fetches the benchmarks that the book lacks, or that it fetched before `fresh_since`, and goes on
 // past those that fail. It stops fetching if the register is busy or down, or no turn comes in
-// time. Fill the book again to get the rest.
+// time. Fill the book again to get the rest. In an id, a to z stand for their capitals.
 pub fn fill(take book: Book, ids: [Text], fresh_since: Date? = none) -> Filled
     uses grants.Site, Pace, Clock, tasks {
   // No id is dropped, and no record goes or changes, without a word in the report.
-  claim every id in ids { is_accounted_for(id, result, book, fresh_since) }
+  claim every id in ids {
+    is_accounted_for(id.upper_ascii(), result, book, fresh_since)
+  }
+
   claim every id: Text { is_as_reported(id, result, book) }
 
   // Each good answer is kept.
@@ -50,7 +54,7 @@ pub fn fill(take book: Book, ids: [Text], fresh_since: Date? = none) -> Filled
   claim every problem in result.report.problems { ids.has(problem.id) and is_true(problem) }
   claim every gone in result.report.withdrawn { was_unknown(gone.id) }
 
-  claim before fetch(id) { ids.has(id) and not fetch(id) called }
+  claim before fetch(id) { is_asked_for(id, ids) and not fetch(id) called }
   claim before fetch(id) { not needs_no_fetch(id, book, fresh_since) }
   claim before fetch(_) { not was_told_to_stop() }
   claim before grants.Site.send(_, path, _) { is_first_request_for_one_of(ids, path) }
@@ -64,8 +68,8 @@ pub fn fill(take book: Book, ids: [Text], fresh_since: Date? = none) -> Filled
   var filled = Filled { book, report: Report {} }
   var handled = Set<Text>()
   var progress = Progress.going(0)
-  for at, id in ids {
-    invariant every earlier in ids[..at] { handled.has(earlier) }
+  for at, typed in ids {
+    invariant every earlier in ids[..at] { handled.has(earlier.upper_ascii()) }
     invariant every fetch(name) returned _ { handled.has(name) }
     invariant every fetch(name) failed _ { handled.has(name) }
     invariant every grants.Site.send(_, path, _) returned _ {
@@ -83,22 +87,23 @@ pub fn fill(take book: Book, ids: [Text], fresh_since: Date? = none) -> Filled
     invariant every problem in filled.report.problems { ids.has(problem.id) and is_true(problem) }
     invariant every gone in filled.report.withdrawn { was_unknown(gone.id) }
 
+    id = typed.upper_ascii()
     if handled.has(id) { continue }
     handled.add(id)
 
     name = Name.of(id) else {
-      filled.note_problem(id, :failed(:invalid_id))
+      filled.note_problem(typed, :failed(:invalid_id))
       continue
     }
 
     if filled.book.get(id) is some(held) and is_fresh(held, fresh_since) { continue }
     :going(outages) = progress else {
-      filled.note_problem(id, :not_tried)
+      filled.note_problem(typed, :not_tried)
       continue
     }
 
     published = fetch(name) catch error {
-      filled.note_problem(id, :failed(error.reason))
+      filled.note_problem(typed, :failed(error.reason))
       if error.reason is :unknown { filled.withdraw(id) }
       progress = after_failure(outages, error.reason)
       continue
@@ -114,7 +119,7 @@ pub fn fill(take book: Book, ids: [Text], fresh_since: Date? = none) -> Filled
 spec fn is_accounted_for(id: Text, filled: Filled, book: Book, fresh_since: Date?) -> Bool {
   is_kept = needs_no_fetch(id, book, fresh_since) and filled.book.get(id) == book.get(id)
   is_new = filled.book.get(id) is some(held) and was_fetched(held.record)
-  is_kept or is_new or any problem in filled.report.problems { problem.id == id }
+  is_kept or is_new or any problem in filled.report.problems { problem.id.upper_ascii() == id }
 }
 
 spec fn needs_no_fetch(id: Text, book: Book, fresh_since: Date?) -> Bool {
@@ -139,9 +144,10 @@ spec fn is_as_reported(id: Text, filled: Filled, book: Book) -> Bool {
 }
 
 spec fn is_true(problem: Problem) -> Bool {
+  name = problem.id.upper_ascii()
   match problem.cause {
-    :failed(:invalid_id) => not record.is_name(problem.id)
-    :failed(reason) => any fetch(id) failed error { id == problem.id and error.reason == reason }
+    :failed(:invalid_id) => not record.is_name(name)
+    :failed(reason) => any fetch(id) failed error { id == name and error.reason == reason }
     :not_tried => fetch failed _
   }
 }

@@ -37,8 +37,8 @@ fn timed_out() -> Reason { :no_answer(web.SendResult.timed_out.describe()) }
 test "a fill goes on past failures, and the next asks only for what's lacking" {
   publish([a, b, c])
   grants.Site.fail_next("A", :status(503))
-  ids: List<Text> = ["B", "b", "GONE", "A", "B", "C"]
-  hopeless: List<Problem> = [failed("b", :invalid_id), failed("GONE", :unknown)]
+  ids: List<Text> = ["B", "b!", "GONE", "A", "B", "C"]
+  hopeless: List<Problem> = [failed("b!", :invalid_id), failed("GONE", :unknown)]
 
   first = fill(Book.new(), ids)
   expect grants.Site.asked == ["B", "GONE", "A", "C"]
@@ -54,12 +54,12 @@ test "a fill goes on past failures, and the next asks only for what's lacking" {
 test "fetching stops when the register is busy, and the next fill waits out the pause" {
   publish([a, b, c])
   grants.Site.fail_next("B", :busy(25s))
-  ids: List<Text> = ["A", "B", "b", "C"]
+  ids: List<Text> = ["A", "B", "b!", "C"]
 
   first = fill(Book.new(), ids)
   expect held(first.book) == ["A"]
   expect first.report.problems
-    == [failed("B", :busy(25s)), failed("b", :invalid_id), Problem { id: "C", cause: :not_tried }]
+    == [failed("B", :busy(25s)), failed("b!", :invalid_id), Problem { id: "C", cause: :not_tried }]
 
   (second, _) = tasks.all(
     () => fill(first.book, ids),
@@ -119,7 +119,7 @@ test "an id that isn't fetched doesn't break a run of outages" {
   book = fill(Book.new(), ["A"]).book
   for id in ids { grants.Site.fail_next(id, :status(599)) }
 
-  _ = fill(book, ["N1", "N2", each("A", "a", "N1"), "N3", "N4"])
+  _ = fill(book, ["N1", "N2", each("A", "a", "a!", "N1", "n1"), "N3", "N4"])
   expect grants.Site.asked == ["A", "N1", "N2", "N3"]
 }
 

@@ -16,9 +16,9 @@ type Day = Int where 6 <= it <= 8
 // What the book holds of one benchmark, and how the register would answer for it.
 data Benchmark { fetched_on: Day?, answer: Answer }
 
-// The first six name benchmarks, and the last is invalid.
-const names: List<Text> = ["A", "B", "C", "D", "E", "F", "g"]
-type Mention = Int where 0 <= it <= 6
+// The first six name benchmarks, and the seventh is invalid. Then they come again in small letters.
+const names: List<Text> = ["A", "B", "C", "D", "E", "F", "G!", "a", "b", "c", "d", "e", "f", "g!"]
+type Mention = Int where 0 <= it <= 13
 
 fn january(day: Day) -> Date { Date { year: 2027, month: 1, day } }
 
@@ -43,34 +43,35 @@ data Model { entries: List<Entry>, report: Report = Report {}, asked: List<Text>
 
 fn Model.fill(edit self, world: [Benchmark], mentions: [Mention], fresh_since: Day?) {
   var answers = List<Answer>()
-  for at, n in mentions {
-    id = names[n]
-    if mentions[..at].has(n) { continue }
-    if id == "g" {
-      @report.problems.push(Problem { id, cause: :failed(:invalid_id) })
+  for at, mention in mentions {
+    typed = names[mention]
+    n = mention % 7
+    if mentions[..at].any(earlier => earlier % 7 == n) { continue }
+    if n == 6 {
+      @report.problems.push(Problem { id: typed, cause: :failed(:invalid_id) })
       continue
     }
 
     if world[n].fetched_on is some(day) and day >= (fresh_since else day) { continue }
     if answers.has(:busy) or answers.last_items(3).count(seen => seen is :down | :silent) == 3 {
-      @report.problems.push(Problem { id, cause: :not_tried })
+      @report.problems.push(Problem { id: typed, cause: :not_tried })
       continue
     }
 
-    @asked.push(id)
+    @asked.push(names[n])
     answers.push(world[n].answer)
-    @take_answer(id, world[n])
+    @take_answer(names[n], typed, world[n])
   }
 
   @entries.sort_by(entry => entry.record.id[..])
 }
 
-fn Model.take_answer(edit self, id: Str, benchmark: Benchmark) {
+fn Model.take_answer(edit self, id: Str, typed: Str, benchmark: Benchmark) {
   was_held = benchmark.fetched_on is not none
   previous = record_of(id, 1)
   if benchmark.answer is :same | :revised | :gone { @entries.retain(held => held.record.id != id) }
   if failure_of(benchmark.answer) is some((_, reason)) {
-    @report.problems.push(Problem { id, cause: :failed(reason) })
+    @report.problems.push(Problem { id: typed, cause: :failed(reason) })
     if was_held and benchmark.answer is :gone { @report.withdrawn.push(previous) }
     return
   }

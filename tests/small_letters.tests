@@ -1,6 +1,9 @@
 // Gives ids in small letters, as an importing program would pass them on from a field file.
 
-import benchmarks { FetchError, MixedRealizations, Name, Reason, Record, fetch_records, heights_at }
+import benchmarks {
+  Book, BookError, FetchError, MixedRealizations, Name, Problem, Reason, Record, Report, Revision,
+  fetch_records, fill, heights_at,
+}
 import clock { FakeClock }
 import grants
 import time { Date }
@@ -99,4 +102,61 @@ test "the stand-in is still set up in capitals" {
   publish_job()
   grants.Site.fail_next("hv1041", :status(500))
   expect heights_at(["hv1041"], today) succeeds
+}
+
+fn failed(id: Str, reason: Reason) -> Problem { Problem { id, cause: :failed(reason) } }
+
+fn job_text(fetched_on: Str) -> Text {
+  "control-book 1\n{hv1041} {fetched_on}\n{pl_7} {fetched_on}\nend 2\n"
+}
+
+test "a book is filled in capitals, and its problems are named as they were typed" {
+  publish_job()
+  first = fill(Book.new(), ["pl-7", "Gone-1", "b!", "hv1041"])
+  expect grants.Site.asked == ["PL-7", "GONE-1", "HV1041"]
+  expect first.report
+    == Report { problems: [failed("Gone-1", :unknown), failed("b!", :invalid_id)] }
+  expect first.book.text() == job_text("2027-01-07")
+
+  second = fill(first.book, ["hv1041", "pl-7"])
+  expect grants.Site.asked.size == 3
+  expect second.book == first.book and second.report == Report {}
+}
+
+test "a refresh reports its records in capitals, and its problems as they were typed" {
+  revised = hv1041.replace("5000000", "4999000")
+  grants.Site.publish(Record.parse(revised))
+  grants.Site.fail_next("OLD-88", :busy(25s))
+  book = Book.parse(job_text("2026-12-01"))
+
+  filled = fill(book, ["hv1041", "pl-7", "old-88", "n1"], Date { year: 2027, month: 1, day: 1 })
+  expect grants.Site.asked == ["HV1041", "PL-7", "OLD-88"]
+  expect filled.book.text() == "control-book 1\n{revised} 2027-01-07\nend 1\n"
+  expect filled.report == Report {
+    problems: [
+      failed("pl-7", :unknown),
+      failed("old-88", :busy(25s)),
+      Problem { id: "n1", cause: :not_tried },
+    ],
+    revised: [Revision { previous: Record.parse(hv1041), current: Record.parse(revised) }],
+    withdrawn: [Record.parse(pl_7)],
+  }
+}
+
+test "a fill handles an id that's typed in several ways once, and names its first spelling" {
+  publish_job()
+  grants.Site.fail_next("PL-7", :status(500))
+  ids: List<Text> = ["Pl-7", "hv1041", "b!", "PL-7", "HV1041", "B!", "pl-7"]
+
+  // No record is fresh enough, so only the fill's own memory stops a second fetch.
+  filled = fill(Book.new(), ids, fresh_since: Date { year: 9999, month: 12, day: 31 })
+  expect grants.Site.asked == ["PL-7", "HV1041"]
+  expect filled.report.problems == [failed("Pl-7", :status(500)), failed("b!", :invalid_id)]
+}
+
+test "a saved book still needs capitals" {
+  expect Book.parse(job_text("2027-01-07").replace("PL-7", "pl-7")) fails BookError {
+    line: 3,
+    flaw: :bad_record(:invalid(:id)),
+  }
 }
