@@ -36,8 +36,8 @@ test "ids that the book lacks are each named once, in order, before any mix is" 
 }
 
 test "an invalid id is one that the book lacks" {
-  expect job().heights([("a", january), ("A", january), ("", january)]) fails NotInBook {
-    ids: ["a", ""],
+  expect job().heights([("a!", january), ("A", january), ("", january)]) fails NotInBook {
+    ids: ["a!", ""],
   }
 }
 

@@ -1,8 +1,8 @@
 // Gives ids in small letters, as an importing program would pass them on from a field file.
 
 import benchmarks {
-  Book, BookError, FetchError, MixedRealizations, Name, Problem, Reason, Record, Report, Revision,
-  fetch_records, fill, heights_at,
+  Book, BookError, FetchError, MixedRealizations, Name, NotInBook, Problem, Reason, Record, Report,
+  Revision, fetch_records, fill, heights_at,
 }
 import clock { FakeClock }
 import grants
@@ -158,5 +158,40 @@ test "a saved book still needs capitals" {
   expect Book.parse(job_text("2027-01-07").replace("PL-7", "pl-7")) fails BookError {
     line: 3,
     flaw: :bad_record(:invalid(:id)),
+  }
+}
+
+test "heights from a book keep the register's spelling" {
+  book = Book.parse(job_text("2027-01-07"))
+  heights = book.heights([("hv1041", Date { year: 2027, month: 2, day: 1 }), ("pL-7", today)])
+  expect heights.map(height => height.carried.id) == ["HV1041", "PL-7"]
+  expect heights.map(height => (height.carried.height_um, height.carried.sigma_um))
+    == [(4_999_690, 2000), (999_815, 478)]
+  expect heights.map(height => height.record.line()) == [hv1041, pl_7]
+  expect heights.map(height => height.fetched_on) == [today, today]
+}
+
+fn pairs(ids: [Str]) -> List<(Text, Date)> { ids.map(id => ("{id}", today)) }
+
+test "each id that a book lacks is named once, as it was first typed" {
+  book = Book.parse(job_text("2027-01-07"))
+  expect book.heights(pairs(["z-9", "hv1041", "Yy"])) fails NotInBook { ids: ["z-9", "Yy"] }
+  expect book.heights(pairs(["Yy", "b!", "YY", "B!", "yy"])) fails NotInBook { ids: ["Yy", "b!"] }
+}
+
+test "a book's refusal for mixed realizations keeps the register's spelling" {
+  publish_job()
+  book = fill(Book.new(), ["hv1041", "old-88"]).book
+  ids_by_realization: Map<Name, Set<Name>> =
+    Map.of_pairs([("R1", Set.of(["HV1041"])), ("R2", Set.of(["OLD-88"]))])
+  expect book.heights(pairs(["hv1041", "old-88", "Hv1041"])) fails MixedRealizations {
+    ids_by_realization,
+  }
+}
+
+test "a letter from outside the English alphabet finds nothing in a book" {
+  book = Book.parse("control-book 1\nSS-I R1 2020-01-01 0 0 0 0 2027-01-07\nend 1\n")
+  expect book.heights(pairs(["ss-i", "ß-i", "ſs-i", "ss-ı"])) fails NotInBook {
+    ids: ["ß-i", "ſs-i", "ss-ı"],
   }
 }
