@@ -20,7 +20,7 @@ pub fn Book.heights(self, observations: [(Text, Date)]) -> List<BookHeight>
   claim if fails NotInBook(refusal) { @lacks_exactly(refusal.ids, observations) }
 
   claim if fails MixedRealizations(mixed) {
-    records = @records_for(observations)
+    records = @records_for(ids_in_capitals(observations))
     not datum.share_a_realization(records)
       and datum.names_exactly(mixed.ids_by_realization, records)
   }
@@ -37,9 +37,11 @@ pub fn Book.heights(self, observations: [(Text, Date)]) -> List<BookHeight>
     }
   }
 
+  ids = ids_in_capitals(observations)
+
   // This maps each id's capitals to its first spelling.
   var lacking = Map<Text, Text>()
-  for at, (typed, _) in observations {
+  for at, id in ids {
     invariant every id, named in lacking {
       id == named.upper_ascii()
         and not @holds(named)
@@ -50,22 +52,25 @@ pub fn Book.heights(self, observations: [(Text, Date)]) -> List<BookHeight>
       @holds(pair.0) or lacking.has(pair.0.upper_ascii())
     }
 
-    id = typed.upper_ascii()
-    if not @by_id.has(id) and not lacking.has(id) { lacking[id] = typed }
+    if not @by_id.has(id) and not lacking.has(id) { lacking[id] = observations[at].0 }
   }
 
   if not lacking.is_empty() { fail NotInBook { ids: lacking.values() } }
 
-  datum.require_one_realization(@records_for(observations))
-  observations.map(((id, observed)) => @by_id[id.upper_ascii()].height_at(observed))
+  datum.require_one_realization(@records_for(ids))
+  List.filled_by(ids.size, at => @by_id[ids[at]].height_at(observations[at].1))
 }
 
-fn Book.records_for(self, observations: [(Text, Date)]) -> List<Record> {
-  require every pair in observations { @by_id.has(pair.0.upper_ascii()) }
-  claim result.size == observations.size
-  claim every i in 0..result.size { result[i] == @by_id[observations[i].0.upper_ascii()].record }
+fn ids_in_capitals(observations: [(Text, Date)]) -> List<Text> {
+  observations.map(((id, _)) => id.upper_ascii())
+}
 
-  observations.map(((id, _)) => @by_id[id.upper_ascii()].record)
+fn Book.records_for(self, ids: [Text]) -> List<Record> {
+  require every id in ids { @by_id.has(id) }
+  claim result.size == ids.size
+  claim every i in 0..result.size { result[i] == @by_id[ids[i]].record }
+
+  ids.map(id => @by_id[id].record)
 }
 
 spec fn Book.holds(self, typed: Text) -> Bool { @by_id.has(typed.upper_ascii()) }
