@@ -61,6 +61,28 @@ pub fn Book.heights(self, observations: [(Text, Date)]) -> List<BookHeight>
   List.filled_by(ids.size, at => @by_id[ids[at]].height_at(observations[at].1))
 }
 
+// However an id is typed, it gets the height and uncertainty that its capitals get.
+pub proof fn spelling_is_ignored(book: Book, typed: [(Text, Date)], capitals: [(Text, Date)]) {
+  require typed.size == capitals.size
+  require every i in 0..typed.size {
+    capitals[i].0 == typed[i].0.upper_ascii() and capitals[i].1 == typed[i].1
+  }
+
+  claim if book.heights(capitals) returns heights { book.heights(typed) returns heights }
+
+  prove every i in 0..typed.size { capitals[i].0.upper_ascii() == typed[i].0.upper_ascii() }
+  prove ids_in_capitals(capitals) == ids_in_capitals(typed)
+
+  if book.heights(capitals) returns wanted {
+    prove book.heights(typed) returns _
+    if book.heights(typed) returns got {
+      prove every i in 0..got.size { got[i] == wanted[i] } by {
+        carry.has_one_answer(got[i].carried, wanted[i].carried, got[i].record, typed[i].1)
+      }
+    }
+  }
+}
+
 fn ids_in_capitals(observations: [(Text, Date)]) -> List<Text> {
   observations.map(((id, _)) => id.upper_ascii())
 }

@@ -93,6 +93,12 @@ pub spec fn is_carried(carried: Carried, record: Record, observed: Date) -> Bool
     )
 }
 
+// The rule leaves no choice, so a height depends on nothing but its record and its day.
+pub proof fn has_one_answer(a: Carried, b: Carried, record: Record, observed: Date) {
+  require is_carried(a, record, observed), is_carried(b, record, observed)
+  claim a == b
+}
+
 spec fn is_rounded_half_away(um: Int, exact_nm: Int) -> Bool {
   error_nm = um * 1000 - exact_nm
   if exact_nm >= 0 { -500 < error_nm <= 500 } else { -500 <= error_nm < 500 }
