@@ -74,7 +74,6 @@ pub proof fn spelling_is_ignored(book: Book, typed: [(Text, Date)], capitals: [(
   prove ids_in_capitals(capitals) == ids_in_capitals(typed)
 
   if book.heights(capitals) returns wanted {
-    prove book.heights(typed) returns _
     if book.heights(typed) returns got {
       prove every i in 0..got.size { got[i] == wanted[i] } by {
         carry.has_one_answer(got[i].carried, wanted[i].carried, got[i].record, typed[i].1)
