@@ -69,7 +69,7 @@ def refreshes_a_large_book(program, book):
     assert (ended.returncode, seen) == (0, stale), ended.stderr
     assert ended.stderr.count("revised from") == len(stale), ended.stderr
     heights = [line.split(",")[0] for line in ended.stdout.splitlines()]
-    assert heights == [f"1000000 µm from {line_of(id)}" for id in ids]
+    assert heights == [f"1000000 µm from {line_of(id)}" for id in ids * 2]
 
 
 with work_folder() as work:
@@ -78,5 +78,7 @@ with work_folder() as work:
     fills_over_two_tries(program, book)
     keeps_a_damaged_book(program, book)
 
-    large = example().replace(IDS, 'List.filled_by(50_000, n => "B{n}")')
+    # Each benchmark is asked for twice: in small letters, and then in capitals.
+    typed = 'List.filled_by(50_000, n => "b{n}") + List.filled_by(50_000, n => "B{n}")'
+    large = example().replace(IDS, typed)
     refreshes_a_large_book(os.path.abspath(build_text(large, f"{work}/large")), book)
