@@ -40,10 +40,12 @@ fn main() {
 
 Each of those requests gives all of its heights or none. `MixedRealizations` lists its benchmarks by realization, in `ids_by_realization`. `FetchError` has the `id` that couldn't be fetched, and a `reason` (see register.stet). Nothing is retried.
 
+**An id** is 1 to 32 English letters, digits and hyphens. In a request, a fill or heights from a book, a to z stand for their capitals, so `hv1041` and `HV1041` are one id, and the register is asked for it once, in capitals. Whatever comes from a record has the register's spelling, so match heights to your ids by position. A `FetchError`, a fill's `problems` and `NotInBook` name an id as you first typed it. The register's records and a book's text still need capitals.
+
 A carried height is `height + rate × days`, with a half micrometre rounded away from zero. Its standard uncertainty is `√(height sigma² + (rate sigma × days)²)`, rounded up to a micrometre.
 
 ## Testing your program
-In a .tests file, `with benchmarks` provides a Pacer and a stand-in register, which enforces the real one's rate. benchmarks.fakes lists the failures that you can choose, and `:status(404)` stands for a withdrawn benchmark. A `with grants.Site` in the code under test would take the stand-in's place, so test the code that's inside it.
+In a .tests file, `with benchmarks` provides a Pacer and a stand-in register, which enforces the real one's rate. benchmarks.fakes lists the failures that you can choose, and `:status(404)` stands for a withdrawn benchmark. Set it up with ids in capitals. A `with grants.Site` in the code under test would take the stand-in's place, so test the code that's inside it.
 
 ```stet
 import grants
@@ -132,7 +134,7 @@ demo/main.stet prints heights, and demo/register is a sample register that any f
     stet build demo/main.stet -o tmp/demo
     timeout 60 python3 -m http.server 8765 --bind 127.0.0.1 --directory demo/register &
     sleep 1
-    REGISTER_URL=http://127.0.0.1:8765 tmp/demo 2027-01-07 HV1041 HV1042 PL-7
+    REGISTER_URL=http://127.0.0.1:8765 tmp/demo 2027-01-07 HV1041 hv1042 Pl-7
 
 ## The register
 `GET /benchmarks/ID` answers 404, or 200 with one line that ends in a line feed:
@@ -151,24 +153,26 @@ A number has no plus sign or leading zeros, and a sigma isn't negative. A 200 wh
 The register allows 60 requests in any minute, and answers 429 beyond that. The package waits for its turn. It counts each request until a minute after its call ends, and for 70 seconds at least, since one that's given up on can take 10 to arrive. Separate processes don't share a count.
 
 ## What's proved
+Here, ids that differ only in small letters and capitals count as one id.
+
 **Heights**
 - An answer never mixes realizations. Once its records are fetched, a request is refused for that only if they do mix, and the refusal lists exactly its benchmarks, each under its own realization.
 - Each height and uncertainty follows the formulas above, for every record and day, without overflow. Carrying never reduces an uncertainty, or moves a benchmark against its rate as time goes on.
-- An answer from `heights_at` has one height for each id, in order, carried from a record that the register sent for that id.
+- An answer from `heights_at` has one height for each id, in order, carried from a record that the register sent for that id's capitals. The record and the day alone decide the height and its uncertainty, so how you typed the id doesn't.
 - A line that parses is written back as the same text, and every record's line parses back to that record. For the four numbers, the parser checks the spelling on every call.
 
 **Fetching**, by `heights_at` or `fetch_records`
-- A request asks the lent register only for `GET /benchmarks/ID` of its own ids, and never twice for one. It asks that no redirect be followed, and that nothing be sent again.
-- It fails with `FetchError` only if an id is invalid or a fetch failed, and the error names that id. Nothing is sent if any id is invalid, or after a fetch has failed.
+- A request asks the lent register only for `GET /benchmarks/ID` of its own ids, in capitals, and never twice for one. It asks that no redirect be followed, and that nothing be sent again.
+- It fails with `FetchError` only if an id is invalid or a fetch failed, and the error names that id as you typed it. Nothing is sent if any id is invalid, or after a fetch has failed.
 - A fetch fails only if its wait for a turn failed, or it tried the register and wasn't sent that benchmark's record as a whole answer. Its `reason` fits the status that came, so `:unknown` always means a 404.
 - Each fetch asks for no more than 65,536 bytes of body. If your provider hands over a 200 that's larger, or that it marks as cut short, the fetch fails as `:no_answer`. Which reason any other bad 200 gets is only tested.
 
 **Control books**
 - After a fill, each id that you asked for either needed no fetch and is as it was, or has the record that was just fetched, or is listed as a problem. Every good answer is in the book.
 - A record leaves the book only after a 404, and then it's in `withdrawn`. It changes only to one that was just fetched, and then both are in `revised`. A fetch day changes only for a record that was just fetched.
-- Each reason in `problems` is what happened to that id, and nothing is listed as not tried unless a fetch has failed.
+- Each id in `problems` is as you typed it, its reason is what happened to that id, and nothing is listed as not tried unless a fetch has failed.
 - A fill asks the register only for its own ids that need a fetch, never twice for one, and for nothing after `:busy` or `:no_turn`. Each fetch is the same as any other request's, so what's said of a fetch above, and of the rate below, holds for it.
-- `book.heights` gives one height for each pair, in order, carried from the book's record for that id, with that record and its fetch day. It never mixes realizations. It's refused only if the book lacks an id, and then it names exactly those, or if the records mix.
+- `book.heights` gives one height for each pair, in order, carried from the book's record for that id, with that record and its fetch day. It never mixes realizations. It's refused only if the book lacks an id, and then it names exactly those, as you typed them, or if the records mix. If it gives heights for ids in capitals, it gives the same ones however they're typed.
 - `book.entries` lists exactly the book's records and fetch days, in order of id.
 - A book is written in the format above, and reads back as the same book. Any text that's read is exactly what its book writes, and a book's text that's cut short at any byte is refused.
 
@@ -189,6 +193,7 @@ The register allows 60 requests in any minute, and answers 429 beyond that. The 
 - Which ids and names are valid, and the limits of a record's numbers. The claims share those definitions with the code.
 - That a large answer takes at most 5 MB more memory than a good one, and that a large or broken error page keeps its Retry-After. Both are tried over real HTTP.
 - That a fill stops after three outages in a row and for nothing else besides `:busy` and `:no_turn`, that every 404 removes its record, and which day is a fetch day. Also the order of a report, and that it has nothing extra. Fills are compared with a plain model.
+- That an id which you typed in several ways is named by its first spelling.
 - That `NotInBook` names each id once and in order, and which line and flaw a `BookError` gives.
 - The text of the messages.
 - The stand-in, including its rate, which is tested at its edges and against a plain count.
