@@ -64,7 +64,7 @@ test "a sinking benchmark, once the register is back" with benchmarks {
 ```
 
 ## A control book
-A `Book` holds a job's records, each with the UTC day on which it was fetched. You can fill it over several tries, save it, refresh it and use it offline. This program fetches only what its saved book lacks, so run it again if it reports a problem. It also needs `may edit job.book` in its limits.
+A `Book` holds a job's records, each with the UTC day on which it was fetched. You can fill it over several tries, save it, refresh it and use it offline. This program fetches only what its saved book lacks or fetched before 2027-01-01, so run it again if it reports a problem. It also needs `may edit job.book` in its limits.
 
 ```stet
 import grants
@@ -153,42 +153,44 @@ A number has no plus sign or leading zeros, and a sigma isn't negative. A 200 wh
 The register allows 60 requests in any minute, and answers 429 beyond that. The package waits for its turn. It counts each request until a minute after its call ends, and for 70 seconds at least, since one that's given up on can take 10 to arrive. Separate processes don't share a count.
 
 ## What's proved
-Here, ids that differ only in small letters and capitals count as one id.
+Here, ids that differ only in small letters and capitals count as one id. A *fetch* is one try at one benchmark, and a *turn* is the Pacer's permission to send it.
 
 **Heights**
-- An answer never mixes realizations. Once its records are fetched, a request is refused for that only if they do mix, and the refusal lists exactly its benchmarks, each under its own realization.
-- Each height and uncertainty follows the formulas above, for every record and day, without overflow. Carrying never reduces an uncertainty, or moves a benchmark against its rate as time goes on.
-- An answer from `heights_at` has one height for each id, in order, carried from a record that the register sent for that id's capitals. The record and the day alone decide the height and its uncertainty, so how you typed the id doesn't.
+- The heights in one answer never mix realizations. A request is refused as mixed only if its records do mix, and the refusal lists exactly its benchmarks, each under its own realization.
+- Each height and uncertainty follows the formulas above, for every record and day, without overflow. An uncertainty is never less than the published one, and a benchmark never moves against its rate as time goes on.
+- An answer from `heights_at` has one height for each id, in order, carried from the record that the register sent for that benchmark. How you typed the id doesn't change the height or its uncertainty.
 - A line that parses is written back as the same text, and every record's line parses back to that record. For the four numbers, the parser checks the spelling on every call.
 
 **Fetching**, by `heights_at` or `fetch_records`
 - A request asks the lent register only for `GET /benchmarks/ID` of its own ids, in capitals, and never twice for one. It asks that no redirect be followed, and that nothing be sent again.
 - It fails with `FetchError` only if an id is invalid or a fetch failed, and the error names that id as you typed it. Nothing is sent if any id is invalid, or after a fetch has failed.
-- A fetch fails only if its wait for a turn failed, or it tried the register and wasn't sent that benchmark's record as a whole answer. Its `reason` fits the status that came, so `:unknown` always means a 404.
+- A fetch fails only if it got no turn, or if it asked the register and didn't get a whole answer with that benchmark's record. Its `reason` fits the status that came, so `:unknown` always means a 404.
 - Each fetch asks for no more than 65,536 bytes of body. If your provider hands over a 200 that's larger, or that it marks as cut short, the fetch fails as `:no_answer`. Which reason any other bad 200 gets is only tested.
 
 **Control books**
 - After a fill, each id that you asked for either needed no fetch and is as it was, or has the record that was just fetched, or is listed as a problem. Every good answer is in the book.
 - A record leaves the book only after a 404, and then it's in `withdrawn`. It changes only to one that was just fetched, and then both are in `revised`. A fetch day changes only for a record that was just fetched.
-- Each id in `problems` is as you typed it, its reason is what happened to that id, and nothing is listed as not tried unless a fetch has failed.
-- A fill asks the register only for its own ids that need a fetch, never twice for one, and for nothing after `:busy` or `:no_turn`. Each fetch is the same as any other request's, so what's said of a fetch above, and of the rate below, holds for it.
-- `book.heights` gives one height for each pair, in order, carried from the book's record for that id, with that record and its fetch day. It never mixes realizations. It's refused only if the book lacks an id, and then it names exactly those, as you typed them, or if the records mix. If it gives heights for ids in capitals, it gives the same ones however they're typed.
+- Each id in `problems` is as you typed it, and its cause is what happened to that id. That's proved for `:failed(reason)`. For `:not_tried`, it's proved that some fetch failed, and only tested that this id wasn't tried.
+- A fill asks the register only for its own ids that need a fetch, never twice for one, and for nothing after `:busy` or `:no_turn`. The rules for a single fetch above, and for the rate below, hold in a fill too.
+- `book.heights` gives one height for each pair, in order, carried from the book's record for that id, with that record and its fetch day. How you typed an id doesn't change its height.
+- `book.heights` is refused if the book lacks an id or the records mix realizations, and for nothing else. `NotInBook` names exactly the ids that it lacks, as you typed them.
 - `book.entries` lists exactly the book's records and fetch days, in order of id.
 - A book is written in the format above, and reads back as the same book. Any text that's read is exactly what its book writes, and a book's text that's cut short at any byte is refused.
 
 **The rate**
 - Each request to the register takes a turn of its own from your Pacer, and holds it until its call ends. The package doesn't wait between the turn and the sending, and sets a timeout of 10 seconds at most.
-- The register never sees more than 60 of a Pacer's requests in a minute, however many tasks ask, if each arrives either before its call ends or within 10 seconds of its turn. That covers every request that's answered, however long your client held it back.
+- The register never sees more than 60 of a Pacer's requests in a minute, however many tasks ask and however long your client holds them back. That leaves out a request that gets no answer and arrives late (see below).
 - A Pacer never gives more than 60 turns in any 70 seconds.
-- A 429 always fails as `:busy`. Whenever a request fails as `:busy`, the time in that reason is longer than zero, the Pacer has been paused for that long, and no turn is given during a pause. That the time is Retry-After's, or else a minute, and which 503s start a pause, are only tested.
+- A 429 always fails as `:busy`. After any `:busy(wait)`, the wait is longer than zero, and the Pacer gives no task a turn until it's over. That the wait is Retry-After's, or else a minute, and which 503s start a pause, are only tested.
 
 ### Where the proofs stop
 - They take std's own claims as given, and end at the `grants.Site` that you lend. A provider that retries or follows redirects anyway can break the rules above. test/demo.sh tests that `grants.allow` follows no redirect.
-- Nothing can promise when a request arrives if its call got no answer, since the network may deliver it later. The monotonic clock is taken never to go backward.
+- A request that got no answer may still reach the register. The rate is proved if it arrives before its call ends or within 10 seconds of its turn. If it comes later, as when the register stalls, the register can see more than 60 in a minute.
+- The monotonic clock is taken never to go backward.
 - The count is one Pacer's. It can't be copied, but calling `Pacer.new` just once is up to you.
 
 ### Only tested
-- That a waiting task gets its turn as soon as it's due, and that std's Limiter gives up only for a deadline or a cancel. Turns are in order too, except behind calls that last over 10 seconds.
+- That a waiting task gets its turn as soon as it's due, and that std's Limiter gives up only for a deadline or a cancel. Turns are in order too, except behind calls that last over 10 seconds. One bug is known: in a long line, a task with a deadline can lose its turn to later ones (see REVIEWS.md).
 - That a task that's stopped by a panic gives its turn back.
 - Which ids and names are valid, and the limits of a record's numbers. The claims share those definitions with the code.
 - That a large answer takes at most 5 MB more memory than a good one, and that a large or broken error page keeps its Retry-After. Both are tried over real HTTP.
