@@ -30,3 +30,45 @@ Each of these was seen, and follows the rules as they're written. The worst is f
 - Odd ids (`-`, `../x`, `é`, the empty one and control characters), no ids, and deadlines that come before or during a fetch.
 - Books that were doubled, nested, given CR LF or a byte order mark, or saved through a link, and ids such as `END`. A book of 1,000,000 records is read, written or carried in under a second each. One of 300,000 realizations is refused as quickly.
 - 3,000 tasks at once over real HTTP. With the stand-in, 10,000 tasks at once and a fill of 20,000 ids in both spellings. All kept to the rate.
+
+## 2027-01-07, second review, of dc2205f
+It looked where the first didn't, and found two small bugs. No wrong height was found, nor a panic or a benchmark that was fetched twice.
+
+### Bug 1: a large job's refusal is printed without the benchmark that conflicts
+**Input.** Ask for the 120 benchmarks HV1000 to HV1119, which are in RVD2011, and then for OLD-88, which is in RVD1988. Use the demo, or README.md's first or third example with those ids. The third shows it at once, if job.book already has fresh records for them.
+
+**The right answer.** A refusal that names OLD-88. SPEC.md says that "the refusal names the benchmarks that conflict", and so does rule 1 of NOTES.md.
+
+**What it did.** Each of the three exited with 1, and printed a line that stops after 1,000 bytes. It names neither OLD-88 nor RVD1988, so the surveyor isn't told which benchmark to leave out. The demo's, with its middle left out here, was:
+
+    "the benchmarks come from different datum realizations: RVD2011 has HV1000, HV1001, […] HV1114, HV1115, HV111..."
+
+With ids of this length, the third example names OLD-88 beside 114 others, and not beside 115. Moving it up to second place didn't help. No heights were given, and a program that reads `ids_by_realization` isn't affected.
+
+### Bug 2: requests that got no turn use up the rate, and a later one is refused
+**Input.** Lend a client that has `reuse: :never` and a `max_rate` of 30 a minute, as one might to leave half of the rate to another process. The register answers at once. Each task calls `fetch_records` for one benchmark, and they share a Pacer.
+1. At 0 s, 60 tasks ask, with no deadline. The client sends 30 at once, and 30 at 61 s.
+2. At 65 s, 60 more ask, inside `tasks.limit_waits(15s, …)`. At 70 s, 30 get a turn, which the client turns down. The other 30 get none, and fail as `:no_turn` at 80 s. So far, that's right.
+3. At 125 s, one task asks, inside `tasks.limit_waits(10s, …)`.
+
+**The right answer.** It gets its record at once. By README.md's count, step 1's turns have all stopped counting by 122 s, which leaves just step 2's 30. README.md says that a task gets its turn as soon as it's due, and NOTES.md gives `:no_turn` only for a turn that would come too late.
+
+**What it did.** It failed at once, with "the register's rate allows no request before the deadline", though the register had seen no request for over a minute. A request with no deadline then waited until 140 s. Without the 30 tasks that got no turn, both succeeded at 125 s.
+
+That was seen over real HTTP by the real clock. With the stand-in, hold 60 calls back until 30 s, and have 60 tasks with 15-second deadlines ask at 65 s. At 100 s no turn counts any more, yet a request with a 30-second deadline fails in the same way. Both cases have calls that last over 10 seconds. The rate held throughout.
+
+### For the owner to decide
+Each of these was seen, and follows the rules as they're written. The worst is first.
+
+1. **Should three broken benchmarks block the rest of a job for good?** The register answered 500 for the third, fourth and fifth of 40 ids, and was well otherwise. After five runs of README.md's example, the book still had 2 records, and the other 35 had never been asked for. README.md says to run it again, but each run stops at the same three.
+2. **Should the example save as it goes?** It was interrupted 100 seconds into a fill of 200 ids. It had fetched 120, and left no book. A job of 1,000 ids takes about 19 minutes.
+3. **Should the stand-in's `:cut_short` fail as a broken connection does?** It gives `:not_a_line`, and a fill of five such ids tries them all. Over real HTTP, an answer that's two bytes short of its Content-Length gives `:no_answer`, and that fill stops after three.
+4. **Should the register be blamed for what happened on this side?** The examples' rule, `with_subpaths(ids.size)`, allows one try at each id. A second fill of those ids under it failed as `:no_answer`, with "the register didn't answer: not sent, because…". And after a fill's deadline came during its first fetch, the next id got "the register's rate allows no request before the deadline", with 59 turns free.
+
+### What else was tried
+- A 429 and a 503 whose page stalls, is reset, has bad chunks or outlasts the task's deadline, or that follows a 103. Each kept its Retry-After, and held up the next request. Headers that were cut short or over 256 KB lost it, and a 404 whose headers were cut short wasn't taken for `:unknown`.
+- HTTPS, with a trusted and an untrusted certificate, and answers that were cut short. A `REGISTER_URL` with a path, a query or a final slash.
+- 16 fills at once on four cores, over real HTTP by the real clock, of which four were canceled while they waited. They kept to the rate, and kept what they had fetched. With the stand-in, 200 waiting tasks that were canceled delayed nobody behind them.
+- A refresh of 20,000 stale records that was stopped by a 429. The example logged every record that was revised, withdrawn or not tried.
+- The stand-in with negative and endless pauses and odd statuses, and the demo with heights just below zero.
+- `stet release` of a new program that adds the package, with README.md's grants, its test and its third example. It passed.
