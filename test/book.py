@@ -5,15 +5,7 @@ import datetime
 import os
 import pathlib
 
-from real_http import build_text, record_of, run, sized, work_folder
-
-IDS = '["HV1041", "PL-7"]'
-
-
-def example():
-    source = pathlib.Path("README.md").read_text("utf-8").split("```stet\n")[3].split("```")[0]
-    assert IDS in source
-    return source.replace("import survey/benchmarks", "import benchmarks")
+from real_http import build_text, readme_example, record_of, run, sized, text_of, work_folder
 
 
 def register(statuses):
@@ -26,10 +18,6 @@ def register(statuses):
 
 def line_of(id, height_um=1_000_000):
     return f"{id} R1 2020-01-01 {height_um} 2000 0 0"
-
-
-def text_of(lines):
-    return "".join(f"{line}\n" for line in ["control-book 1", *sorted(lines), f"end {len(lines)}"])
 
 
 def today():
@@ -74,11 +62,11 @@ def refreshes_a_large_book(program, book):
 
 with work_folder() as work:
     book = pathlib.Path(work, "job.book")
-    program = os.path.abspath(build_text(example(), f"{work}/example"))
+    program = os.path.abspath(build_text(readme_example(3), f"{work}/example"))
     fills_over_two_tries(program, book)
     keeps_a_damaged_book(program, book)
 
     # Each benchmark is asked for twice: in small letters, and then in capitals.
     typed = 'List.filled_by(50_000, n => "b{n}") + List.filled_by(50_000, n => "B{n}")'
-    large = example().replace(IDS, typed)
+    large = readme_example(3, typed)
     refreshes_a_large_book(os.path.abspath(build_text(large, f"{work}/large")), book)

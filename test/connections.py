@@ -6,11 +6,10 @@ up on a request that it has read, that benchmark fails. Either way, it sees no i
 """
 
 import itertools
-import pathlib
 import socket
 import time
 
-from real_http import build, build_text, record_of, run, sized, work_folder
+from real_http import build, build_text, readme_example, record_of, run, sized, work_folder
 
 IDS = [f"B{n}" for n in range(20)]
 EXAMPLE_IDS = ["HV1041", "PL-7"]
@@ -76,15 +75,9 @@ def expect_no_answer(command, serve, ids):
     assert seen == ids, seen
 
 
-def first_example():
-    """README.md's first example, as a program inside the package's own folder would have it."""
-    source = pathlib.Path("README.md").read_text("utf-8").split("```stet\n")[1].split("```")[0]
-    return source.replace("import survey/benchmarks", "import benchmarks")
-
-
 with work_folder() as work:
     demo = [build("demo/main.stet", f"{work}/demo"), "2027-01-07"]
-    example = [build_text(first_example(), f"{work}/example")]
+    example = [build_text(readme_example(1), f"{work}/example")]
 
     for ids in ["A"], ["A", "B"], ["A", "B", "C"]:
         for after_bytes in range(len(record_of("A"))):
@@ -100,7 +93,7 @@ with work_folder() as work:
         expect_heights(demo + IDS, closes(at_once, after_answers=1), IDS)
 
     # README.md says what happens to a program whose client keeps its connections.
-    keeping = [build_text(first_example().replace("reuse: :never", ""), f"{work}/keeping")]
+    keeping = [build_text(readme_example(1).replace("reuse: :never", ""), f"{work}/keeping")]
     expect_no_answer(keeping, hangs_up_on("PL-7", after_bytes=0), EXAMPLE_IDS)
     ended, seen = run(keeping, closes(as_a_request_arrives, after_answers=1))
     assert "can't fetch benchmark PL-7: the register didn't answer" in ended.stderr, ended

@@ -8,6 +8,8 @@ import subprocess
 import tempfile
 import threading
 
+README_IDS = '["HV1041", "PL-7"]'
+
 
 class Connection(socketserver.StreamRequestHandler):
     timeout = 30
@@ -42,10 +44,22 @@ def record_of(id):
     return sized(200, f"{id} R1 2020-01-01 1000000 2000 0 0\n".encode())
 
 
+def text_of(lines):
+    """The control book that has these lines."""
+    return "".join(f"{line}\n" for line in ["control-book 1", *sorted(lines), f"end {len(lines)}"])
+
+
 def work_folder():
     """It's inside the package, so that a program that's written there can import it."""
     os.makedirs("tmp", exist_ok=True)
     return tempfile.TemporaryDirectory(dir="tmp")
+
+
+def readme_example(number, ids=README_IDS):
+    """One of README.md's examples, as a program inside the package's own folder would have it."""
+    source = pathlib.Path("README.md").read_text("utf-8").split("```stet\n")[number].split("```")[0]
+    assert README_IDS in source
+    return source.replace("import survey/benchmarks", "import benchmarks").replace(README_IDS, ids)
 
 
 def build(source, program):
