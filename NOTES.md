@@ -18,6 +18,7 @@
 12. A book that I write and read back is the same book, and text that's cut short is never read as a book.
 13. A benchmark's height and uncertainty are the same whether I type its id in small letters or in capitals.
 14. If my ids have no small letters, they're used and named exactly as I typed them.
+15. A refusal that the demo or an example prints names every benchmark that it's about.
 
 ## Other rules
 - The protocol and the rate are README.md's. So a benchmark's rate is in nanometres a day, and negative for sinking.

@@ -9,10 +9,11 @@ Add it with `stet add DIR survey/benchmarks`, where DIR is this folder. In your 
 import grants
 import settings
 import survey/benchmarks { Pace, Pacer }
+import system
 import time { Date }
 import web
 
-fn main() {
+fn main() -> u8 {
   url = settings.url("REGISTER_URL") else fail settings.invalid("REGISTER_URL", "it isn't set")
 
   // The register may close a kept connection just as it's used, and no request is sent again.
@@ -22,12 +23,21 @@ fn main() {
 
   // Make one Pacer for the whole program, so that all of its requests share the rate.
   with Pace = Pacer.new(), grants.Site = grants.allow(register, [rule]) {
-    for height in benchmarks.heights_at(ids, Date { year: 2027, month: 1, day: 7 }) {
+    heights = benchmarks.heights_at(ids, Date { year: 2027, month: 1, day: 7 }) catch e {
+      Log.line(system.unquoted_line("error: {e}"))  // This prints all of a long refusal.
+      return 1
+    }
+
+    for height in heights {
       Console.print("{height.id}: {height.height_um} ± {height.sigma_um} µm")
     }
   }
+
+  0
 }
 ```
+
+**Catch a refusal, and print it through `system.unquoted_line`,** as the examples do. A large job's refusal is long, since it names every benchmark. With a plain `Log.line("{e}")`, or if you let `main` fail with it, it's cut off at 1,000 bytes.
 
 **Lend a client that has `reuse: :never`,** so that each fetch gets a new connection. The package can't choose that for you. Otherwise the client keeps its connections, and a fetch that's sent just as the register closes one fails as `:no_answer`. If the register closes each connection without saying so, that can be most requests. Even then, nothing is fetched twice.
 
@@ -71,19 +81,27 @@ import grants
 import io
 import settings
 import survey/benchmarks { Book, Pace, Pacer }
+import system
 import time { Date }
 import web
 
-fn main() {
+fn main() -> u8 {
   ids: List<Text> = ["HV1041", "PL-7"]
   with Pace = Pacer.new() { fill_and_save(ids) }
 
   // From here on, it needs no network.
   book = Book.parse(io.read("job.book"))
   day = Date { year: 2027, month: 2, day: 1 }
-  for height in book.heights(ids.map(id => (id, day))) {
+  heights = book.heights(ids.map(id => (id, day))) catch e {
+    Log.line(system.unquoted_line("error: {e}"))  // This prints all of a long refusal.
+    return 1
+  }
+
+  for height in heights {
     Console.print("{height.carried.height_um} µm from {height.record.line()}, {height.fetched_on}")
   }
+
+  0
 }
 
 fn fill_and_save(ids: [Text]) {
@@ -94,7 +112,7 @@ fn fill_and_save(ids: [Text]) {
 
   with grants.Site = grants.allow(register, [rule]) {
     filled = benchmarks.fill(book, ids, fresh_since: Date { year: 2027, month: 1, day: 1 })
-    for problem in filled.report.problems { Log.line("{problem}") }
+    for problem in filled.report.problems { Log.line(system.unquoted_line("{problem}")) }
     for change in filled.report.revised {
       Log.line("revised from {change.previous.line()} to {change.current.line()}")
     }
@@ -197,7 +215,7 @@ Here, ids that differ only in small letters and capitals count as one id. A *fet
 - That a fill stops after three outages in a row and for nothing else besides `:busy` and `:no_turn`, that every 404 removes its record, and which day is a fetch day. Also the order of a report, and that it has nothing extra. Fills are compared with a plain model.
 - That an id which you typed in several ways is named by its first spelling.
 - That `NotInBook` names each id once and in order, and which line and flaw a `BookError` gives.
-- The text of the messages.
+- The text of the messages, and that the demo and the examples print a refusal whole. That's tried with up to 50,000 ids.
 - The stand-in, including its rate, which is tested at its edges and against a plain count.
 - The demo, and the three examples above. The demo and the first example are run over real HTTP, against registers that drop their connections. So is the control book's example, against one that fails, and with a book of 50,000 records.
 

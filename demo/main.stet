@@ -4,6 +4,7 @@ import benchmarks { Carried, Pace, Pacer }
 import cli
 import grants
 import settings
+import system
 import time { Date }
 import web
 
@@ -28,7 +29,8 @@ fn main() -> u8 {
   // One Pacer goes around all of a program's work, so that its requests share the rate.
   with Pace = Pacer.new() {
     heights = control_heights(register, options.ids, options.observed) catch e {
-      Log.line("{e}")
+      // A plain `Log.line("{e}")` would cut a refusal off at 1,000 bytes.
+      Log.line(system.unquoted_line("{e}"))
       return 1
     }
 
