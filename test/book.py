@@ -46,6 +46,15 @@ def keeps_a_damaged_book(program, book):
     assert "can't read line 4 of the control book" in ended.stderr, ended
 
 
+def keeps_its_book_at_a_wrong_address(program, book):
+    ids = ["HV1041", "PL-7"]
+    stale = text_of([f"{line_of(id)} 2026-12-01" for id in ids])
+    book.write_text(stale)
+    ended, seen = run([program], register({id: 404 for id in ids}), book.parent)
+    assert (ended.returncode, seen, book.read_text()) == (0, ids, stale), ended
+    assert ended.stderr.count("no such benchmark") == 2 and "withdrawn" not in ended.stderr, ended
+
+
 def refreshes_a_large_book(program, book):
     ids = [f"B{n}" for n in range(50_000)]
     stale = ids[::1000]
@@ -65,6 +74,7 @@ with work_folder() as work:
     program = os.path.abspath(build_text(readme_example(3), f"{work}/example"))
     fills_over_two_tries(program, book)
     keeps_a_damaged_book(program, book)
+    keeps_its_book_at_a_wrong_address(program, book)
 
     # Each benchmark is asked for twice: in small letters, and then in capitals.
     typed = 'List.filled_by(50_000, n => "b{n}") + List.filled_by(50_000, n => "B{n}")'

@@ -180,6 +180,50 @@ test "a refresh replaces, removes or leaves each stale record, and reports what 
   }
 }
 
+fn line_of(id: Str) -> Text { "{id} RVD2011 2027-01-01 5000000 2000 -10000 0" }
+
+fn stale_book(ids: [Str]) -> Book {
+  lines = ids.map(id => "{line_of(id)} 2026-12-01")
+  book_of(lines.map(line => line[..]))
+}
+
+test "a fill that fetches no record, and would remove several, removes none" {
+  (failure, reason) = each(
+    (FakeFailure.status(404), Reason.unknown),
+    (FakeFailure.status(500), Reason.status(500)),
+    (FakeFailure.status(429), Reason.busy(1m)),
+  )
+  grants.Site.fail_next("C", failure)
+  book = stale_book(["A", "B", "C"])
+
+  filled = fill(book, ["A", "B", "C"], new_year)
+  expect grants.Site.asked == ["A", "B", "C"]
+  expect filled.report
+    == Report { problems: [failed("A", :unknown), failed("B", :unknown), failed("C", reason)] }
+  expect filled.book.text() == book.text()
+}
+
+test "404s remove their records if the fill fetches one, before them or after" {
+  publish([line_of("C")])
+  ids: List<Text> = each(["A", "B", "C"], ["C", "A", "B"])
+
+  filled = fill(stale_book(["A", "B", "C"]), ids, new_year)
+  expect filled.book == book_of(["{line_of("C")} 2027-01-07"])
+  expect filled.report == Report {
+    problems: [failed("A", :unknown), failed("B", :unknown)],
+    withdrawn: [Record.parse(line_of("A")), Record.parse(line_of("B"))],
+  }
+}
+
+test "a 404 is believed if its record is the only one that would go" {
+  filled = fill(stale_book(["A", "B", "C"]), ["a", "N1", "A", "N2"], new_year)
+  expect filled.book == stale_book(["B", "C"])
+  expect filled.report == Report {
+    problems: [failed("a", :unknown), failed("N1", :unknown), failed("N2", :unknown)],
+    withdrawn: [Record.parse(line_of("A"))],
+  }
+}
+
 test "no failure but a 404 touches a held record" {
   publish([a])
   failure: FakeFailure =
