@@ -47,6 +47,9 @@ pub fn fill(take book: Book, ids: [Text], fresh_since: Date? = none) -> Filled
 
   claim every id: Text { is_as_reported(id, result, book) }
 
+  // A fill that fetches no record removes one at most.
+  claim if fetch never returned _ { loses_one_at_most(result.book, book) }
+
   // Each good answer is kept.
   claim every fetch(id) returned answer { result.book.get(id)?.record == answer }
 
@@ -141,6 +144,18 @@ spec fn is_as_reported(id: Text, filled: Filled, book: Book) -> Bool {
   } else {
     book.get(id) is some(lost) and filled.report.withdrawn.has(lost.record)
   }
+}
+
+spec fn loses_one_at_most(later: Book, earlier: Book) -> Bool {
+  every a: Text {
+    every b: Text {
+      if is_lost(a, later, earlier) and is_lost(b, later, earlier) { a == b } else { true }
+    }
+  }
+}
+
+spec fn is_lost(id: Text, later: Book, earlier: Book) -> Bool {
+  earlier.get(id) is not none and later.get(id) is none
 }
 
 spec fn is_true(problem: Problem) -> Bool {

@@ -42,6 +42,7 @@ fn failure_of(answer: Answer) -> (FakeFailure, Reason)? {
 data Model { entries: List<Entry>, report: Report = Report {}, asked: List<Text> = [] }
 
 fn Model.fill(edit self, world: [Benchmark], mentions: [Mention], fresh_since: Day?) {
+  given = copy @entries
   var answers = List<Answer>()
   for at, mention in mentions {
     typed = names[mention]
@@ -61,6 +62,12 @@ fn Model.fill(edit self, world: [Benchmark], mentions: [Mention], fresh_since: D
     @asked.push(names[n])
     answers.push(world[n].answer)
     @take_answer(names[n], typed, world[n])
+  }
+
+  // A fill that fetches no record at all, and would remove more than one, removes none.
+  if not answers.any(seen => seen is :same | :revised) and @report.withdrawn.size > 1 {
+    @entries = given
+    @report.withdrawn = []
   }
 
   @entries.sort_by(entry => entry.record.id[..])
@@ -119,4 +126,13 @@ test "a fill agrees with the model on every short run of outages" {
   })
 
   expect_as_model(world, [0, 1, 6, 2, 0, 3, 4], fresh_since: 7)
+}
+
+// Generated answers seldom lack a good one.
+test "a fill agrees with the model on every small mix of 404s" {
+  world = List.filled_by(3, _ => {
+    Benchmark { fetched_on: each(none, 6, 7), answer: each(Answer.gone, :same, :garbled) }
+  })
+
+  expect_as_model(world, [0, 1, 7, 2], fresh_since: 7)
 }
