@@ -19,6 +19,7 @@
 13. A benchmark's height and uncertainty are the same whether I type its id in small letters or in capitals.
 14. If my ids have no small letters, they're used and named exactly as I typed them.
 15. A refusal that the demo or an example prints names every benchmark that it's about.
+16. A fill that fetches no record removes one at most.
 
 ## Other rules
 - The protocol and the rate are README.md's. So a benchmark's rate is in nanometres a day, and negative for sinking.
@@ -40,6 +41,7 @@
 - Redirects aren't followed, since each would be a request that took no turn. One fails the request as `:status`.
 - A fill is one request. Where these rules fail a request for an id, a fill lists that id with the same reason.
 - Only fetches count toward a fill's three failures in a row. An id that's invalid, repeated or needs no fetch doesn't break the run, and a fetch with any other outcome does. Each fill starts at none.
+- A fill has fetched a record only if the register sent it in that fill, revised or not. An id that needed no fetch doesn't count, and a 404 for an id that the book lacks isn't a removal.
 - A fetch day is by this machine's clock. It replaces the held one even if it's earlier, and a "fresh since" in the future has every id fetched, once.
 - A fill leaves alone the records that I didn't ask for, however old they are.
 - Heights from a book treat an invalid id as one that the book lacks.

@@ -131,10 +131,12 @@ fn fill_and_save(ids: [Text]) {
 | `book.entries()` | Lists each `record` with its `fetched_on`, in order of id |
 | `book.text()`, `Book.parse(text)` | Write and read the book. `parse` also takes a file's bytes |
 
-**Filling.** Each id is handled once, in order of first mention, and a fill shares the rate and the pauses with your other requests. A good answer replaces any held record and its fetch day, a 404 removes it, and any other failure leaves it alone. The report has three lists, each in that order:
+**Filling.** Each id is handled once, in order of first mention, and a fill shares the rate and the pauses with your other requests. A good answer replaces any held record and its fetch day, a 404 removes it (but see below), and any other failure leaves it alone. The report has three lists, each in that order:
 - `problems` has each `id` that's invalid or wasn't fetched though it needed to be. Its `cause` is `:failed(reason)`, with the reason that a `FetchError` would have, or `:not_tried`.
 - `revised` has the `previous` and `current` record of each benchmark whose record changed.
 - `withdrawn` has each record that a 404 removed.
+
+**A fill that fetches no record, and would remove more than one, removes none,** since a server at a wrong address answers 404 to everything. Those records keep their fetch days, and their ids are listed as `:unknown`, but they aren't in `withdrawn`. The rule has two limits. A lone 404 is believed, so a wrong address can still cost you a record if it's the only held one to get a 404. And withdrawn benchmarks that are refreshed together with no good one stay in the book, and still give heights. To remove them, refresh them along with a good one, or one at a time.
 
 Fetching stops after `:busy` or `:no_turn`, or after three fetches in a row that each fail as `:no_answer` or with a status of 500 or more. To give a fill a deadline, call it inside `tasks.limit_waits`. It returns what it has fetched by then.
 
@@ -187,7 +189,8 @@ Here, ids that differ only in small letters and capitals count as one id. A *fet
 
 **Control books**
 - After a fill, each id that you asked for either needed no fetch and is as it was, or has the record that was just fetched, or is listed as a problem. Every good answer is in the book.
-- A record leaves the book only after a 404, and then it's in `withdrawn`. It changes only to one that was just fetched, and then both are in `revised`. A fetch day changes only for a record that was just fetched.
+- A fill that fetches no record removes one at most.
+- A record leaves the book only after a 404, and `withdrawn` has exactly the ids that left. A record changes only to one that was just fetched, and then both are in `revised`. A fetch day changes only for a record that was just fetched.
 - Each id in `problems` is as you typed it, and its cause is what happened to that id. That's proved for `:failed(reason)`. For `:not_tried`, it's proved that some fetch failed, and only tested that this id wasn't tried.
 - A fill asks the register only for its own ids that need a fetch, never twice for one, and for nothing after `:busy` or `:no_turn`. The rules for a single fetch above, and for the rate below, hold in a fill too.
 - `book.heights` gives one height for each pair, in order, carried from the book's record for that id, with that record and its fetch day. How you typed an id doesn't change its height.
@@ -212,7 +215,7 @@ Here, ids that differ only in small letters and capitals count as one id. A *fet
 - That a task that's stopped by a panic gives its turn back.
 - Which ids and names are valid, and the limits of a record's numbers. The claims share those definitions with the code.
 - That a large answer takes at most 5 MB more memory than a good one, and that a large or broken error page keeps its Retry-After. Both are tried over real HTTP.
-- That a fill stops after three outages in a row and for nothing else besides `:busy` and `:no_turn`, that every 404 removes its record, and which day is a fetch day. Also the order of a report, and that it has nothing extra. Fills are compared with a plain model.
+- That a fill stops after three outages in a row and for nothing else besides `:busy` and `:no_turn`, that a 404 removes its record wherever the rule above allows it, that a fill which would remove several doesn't remove just one, and which day is a fetch day. Also the order of a report, and that it has nothing extra. Fills are compared with a plain model.
 - That an id which you typed in several ways is named by its first spelling.
 - That `NotInBook` names each id once and in order, and which line and flaw a `BookError` gives.
 - The text of the messages, and that the demo and the examples print a refusal whole. That's tried with up to 50,000 ids.

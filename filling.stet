@@ -37,7 +37,8 @@ pub Problem is Shown {
 
 // Fetches the benchmarks that the book lacks, or that it fetched before `fresh_since`, and goes on
 // past those that fail. It stops fetching if the register is busy or down, or no turn comes in
-// time. Fill the book again to get the rest. In an id, a to z stand for their capitals.
+// time. Fill the book again to get the rest. A 404 removes its record, unless the fill fetches no
+// record and would remove several. In an id, a to z stand for their capitals.
 pub fn fill(take book: Book, ids: [Text], fresh_since: Date? = none) -> Filled
     uses grants.Site, Pace, Clock, tasks {
   // No id is dropped, and no record goes or changes, without a word in the report.
@@ -55,7 +56,9 @@ pub fn fill(take book: Book, ids: [Text], fresh_since: Date? = none) -> Filled
 
   // The report makes nothing up, and only a 404 withdraws a record.
   claim every problem in result.report.problems { ids.has(problem.id) and is_true(problem) }
-  claim every gone in result.report.withdrawn { was_unknown(gone.id) }
+  claim every gone in result.report.withdrawn {
+    was_unknown(gone.id) and is_lost(gone.id, result.book, book)
+  }
 
   claim before fetch(id) { is_asked_for(id, ids) and not fetch(id) called }
   claim before fetch(id) { not needs_no_fetch(id, book, fresh_since) }
@@ -71,6 +74,8 @@ pub fn fill(take book: Book, ids: [Text], fresh_since: Date? = none) -> Filled
   var filled = Filled { book, report: Report {} }
   var handled = Set<Text>()
   var progress = Progress.going(0)
+  var has_fetched = false
+  var unknown = List<Text>()  // The ids of the held records that got a 404.
   for at, typed in ids {
     invariant every earlier in ids[..at] { handled.has(earlier.upper_ascii()) }
     invariant every fetch(name) returned _ { handled.has(name) }
@@ -88,7 +93,16 @@ pub fn fill(take book: Book, ids: [Text], fresh_since: Date? = none) -> Filled
     invariant every other: Text { is_as_reported(other, filled, given) }
     invariant every fetch(name) returned answer { filled.book.get(name)?.record == answer }
     invariant every problem in filled.report.problems { ids.has(problem.id) and is_true(problem) }
-    invariant every gone in filled.report.withdrawn { was_unknown(gone.id) }
+    invariant if has_fetched { fetch returned _ } else { true }
+    invariant filled.report.withdrawn == []
+    invariant every other: Text { not is_lost(other, filled.book, given) }
+    invariant every other in unknown {
+      was_unknown(other)
+        and is_listed(other, filled.report)
+        and filled.book.get(other) == given.get(other)
+        and handled.has(other)
+        and every fetch(name) returned _ { name != other }
+    }
 
     id = typed.upper_ascii()
     if handled.has(id) { continue }
@@ -107,22 +121,29 @@ pub fn fill(take book: Book, ids: [Text], fresh_since: Date? = none) -> Filled
 
     published = fetch(name) catch error {
       filled.note_problem(typed, :failed(error.reason))
-      if error.reason is :unknown { filled.withdraw(id) }
+      if error.reason is :unknown and filled.book.get(id) is not none { unknown.push(id) }
       progress = after_failure(outages, error.reason)
       continue
     }
 
     filled.keep(Entry { record: published, fetched_on: time.date(Clock.now()) })
+    has_fetched = true
     progress = :going(0)
   }
 
+  // A server at a wrong address answers 404 to everything, and that mustn't empty the book.
+  if has_fetched or unknown.size == 1 { filled.withdraw(unknown) }
   filled
 }
 
 spec fn is_accounted_for(id: Text, filled: Filled, book: Book, fresh_since: Date?) -> Bool {
   is_kept = needs_no_fetch(id, book, fresh_since) and filled.book.get(id) == book.get(id)
   is_new = filled.book.get(id) is some(held) and was_fetched(held.record)
-  is_kept or is_new or any problem in filled.report.problems { problem.id.upper_ascii() == id }
+  is_kept or is_new or is_listed(id, filled.report)
+}
+
+spec fn is_listed(id: Text, report: Report) -> Bool {
+  any problem in report.problems { problem.id.upper_ascii() == id }
 }
 
 spec fn needs_no_fetch(id: Text, book: Book, fresh_since: Date?) -> Bool {
@@ -191,8 +212,35 @@ fn Filled.keep(edit self, entry: Entry) {
   @book.put(entry)
 }
 
-fn Filled.withdraw(edit self, id: Str) {
-  if @book.remove(id) is some(held) { @report.withdrawn.push(held.record) }
+fn Filled.withdraw(edit self, ids: [Text]) {
+  claim @has_withdrawn(ids, old self)
+
+  for at, id in ids {
+    invariant @has_withdrawn(ids[..at], old self)
+
+    if @book.remove(id) is some(held) { @report.withdrawn.push(held.record) }
+  }
+}
+
+// These ids' records have moved from the book to the report, and nothing else has changed.
+spec fn Filled.has_withdrawn(self, ids: [Text], earlier: Filled) -> Bool {
+  omits_none = every id: Text {
+    if ids.has(id) and earlier.book.get(id) is some(held) {
+      @book.get(id) is none and @report.withdrawn.has(held.record)
+    } else {
+      @book.get(id) == earlier.book.get(id)
+    }
+  }
+
+  invents_none = every gone in @report.withdrawn {
+    earlier.report.withdrawn.has(gone)
+      or (ids.has(gone.id) and is_lost(gone.id, @book, earlier.book))
+  }
+
+  omits_none
+    and invents_none
+    and @report.problems == earlier.report.problems
+    and @report.revised == earlier.report.revised
 }
 
 // How many of the latest fetches, in a row, found the register down.
