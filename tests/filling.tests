@@ -123,6 +123,47 @@ test "an id that isn't fetched doesn't break a run of outages" {
   expect grants.Site.asked == ["A", "N1", "N2", "N3"]
 }
 
+test "benchmarks that always get a 500 don't keep a fill from the rest" {
+  ids = List.filled_by(40, n => "B{n + 1}")
+  broken = ids[2..5]
+  for id in ids { publish([line_of(id)]) }
+  for id in broken + broken { grants.Site.fail_next(id, :status(500)) }
+
+  first = fill(Book.new(), ids)
+  expect grants.Site.asked == ids
+  expect held(first.book) == (ids[..2] + ids[5..]).sorted()
+  expect first.report == Report { problems: broken.map(id => failed(id, :status(500))) }
+
+  second = fill(first.book, ids)
+  expect grants.Site.asked[40..] == broken
+  expect second == first
+}
+
+test "a 500 breaks a run of outages, and a status above it counts" {
+  ids = List.filled_by(7, n => "B{n + 1}")
+  failures: List<FakeFailure> = [
+    :status(503),
+    :status(503),
+    :status(500),
+    :status(501),
+    :timed_out,
+    :status(504),
+  ]
+  for at, failure in failures { grants.Site.fail_next(ids[at], failure) }
+
+  filled = fill(Book.new(), ids)
+  expect grants.Site.asked == ids[..6]
+  expect filled.report.problems == [
+    failed("B1", :status(503)),
+    failed("B2", :status(503)),
+    failed("B3", :status(500)),
+    failed("B4", :status(501)),
+    failed("B5", timed_out()),
+    failed("B6", :status(504)),
+    Problem { id: "B7", cause: :not_tried },
+  ]
+}
+
 test "a fill keeps what it fetched before its deadline" {
   ids = publish_numbered(200)
   first = tasks.limit_waits(100s, () => fill(Book.new(), ids))
