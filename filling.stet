@@ -84,7 +84,12 @@ pub fn fill(take book: Book, ids: [Text], fresh_since: Date? = none) -> Filled
       any name in handled { path == "/benchmarks/" + name }
     }
 
-    invariant if progress is :stopped { fetch failed _ } else { not was_told_to_stop() }
+    invariant if progress is :stopped {
+      was_told_to_stop() or has_met_an_outage()
+    } else {
+      not was_told_to_stop()
+    }
+
     invariant every other: Text {
       handled.has(other) or filled.book.get(other) == given.get(other)
     }
@@ -184,7 +189,7 @@ spec fn is_true(problem: Problem) -> Bool {
   match problem.cause {
     :failed(:invalid_id) => not record.is_name(name)
     :failed(reason) => any fetch(id) failed error { id == name and error.reason == reason }
-    :not_tried => fetch failed _
+    :not_tried => was_told_to_stop() or has_met_an_outage()
   }
 }
 
@@ -194,6 +199,13 @@ spec fn was_unknown(id: Text) -> Bool {
 
 spec fn was_told_to_stop() -> Bool {
   any fetch(_) failed error { error.reason is :busy(_) | :no_turn(_) }
+}
+
+// Any other failure is about its own benchmark, and is no reason to leave another untried.
+spec fn has_met_an_outage() -> Bool {
+  any fetch(_) failed error {
+    error.reason is :no_answer(_) or (error.reason is :status(status) and status >= 501)
+  }
 }
 
 fn is_fresh(held: Entry, fresh_since: Date?) -> Bool {

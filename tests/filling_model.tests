@@ -10,7 +10,7 @@ const today = Date { year: 2027, month: 1, day: 7 }
 
 with benchmarks, Clock = FakeClock { ms: today.start_of_day().ms() }
 
-type Answer = same | revised | gone | down | silent | forbidden | garbled | busy
+type Answer = same | revised | gone | broken | down | silent | forbidden | garbled | busy
 type Day = Int where 6 <= it <= 8
 
 // What the book holds of one benchmark, and how the register would answer for it.
@@ -31,7 +31,8 @@ fn failure_of(answer: Answer) -> (FakeFailure, Reason)? {
   match answer {
     :same | :revised => none
     :gone => (:status(404), :unknown)
-    :down => (:status(500), :status(500))
+    :broken => (:status(500), :status(500))
+    :down => (:status(502), :status(502))
     :silent => (:timed_out, :no_answer(web.SendResult.timed_out.describe()))
     :forbidden => (:status(403), :status(403))
     :garbled => (:cut_short, :not_a_line)
@@ -122,7 +123,7 @@ test "a fill agrees with the model" (world: [Benchmark; 6], mentions: [Mention],
 // Generated answers seldom have three outages in a row.
 test "a fill agrees with the model on every short run of outages" {
   world = List.filled_by(5, _ => {
-    Benchmark { fetched_on: 6, answer: each(Answer.down, :silent, :gone, :revised) }
+    Benchmark { fetched_on: 6, answer: each(Answer.down, :silent, :broken, :gone, :revised) }
   })
 
   expect_as_model(world, [0, 1, 6, 2, 0, 3, 4], fresh_since: 7)
