@@ -138,7 +138,7 @@ fn fill_and_save(ids: [Text]) {
 
 **A fill that fetches no record, and would remove more than one, removes none,** since a server at a wrong address answers 404 to everything. Those records keep their fetch days, and their ids are listed as `:unknown`, but they aren't in `withdrawn`. The rule has two limits. A lone 404 is believed, so a wrong address can still cost you a record if it's the only held one to get a 404. And withdrawn benchmarks that are refreshed together with no good one stay in the book, and still give heights. To remove them, refresh them along with a good one, or one at a time.
 
-Fetching stops after `:busy` or `:no_turn`, or after three fetches in a row that each fail as `:no_answer` or with a status of 500 or more. To give a fill a deadline, call it inside `tasks.limit_waits`. It returns what it has fetched by then.
+Fetching stops after `:busy` or `:no_turn`, or after three fetches in a row that each fail as `:no_answer` or with a status above 500. A 500 is about that one benchmark, so it breaks such a run, as a 404 does. Three ids in a row that always get no answer or a status above 500 stop every fill at the same place, so put them last. To give a fill a deadline, call it inside `tasks.limit_waits`. It returns what it has fetched by then.
 
 **Heights** are refused as `NotInBook`, which names the `ids` that the book lacks, or else as `MixedRealizations`. Only the records that you ask for count.
 
@@ -191,7 +191,7 @@ Here, ids that differ only in small letters and capitals count as one id. A *fet
 - After a fill, each id that you asked for either needed no fetch and is as it was, or has the record that was just fetched, or is listed as a problem. Every good answer is in the book.
 - A fill that fetches no record removes one at most.
 - A record leaves the book only after a 404, and `withdrawn` has exactly the ids that left. A record changes only to one that was just fetched, and then both are in `revised`. A fetch day changes only for a record that was just fetched.
-- Each id in `problems` is as you typed it, and its cause is what happened to that id. That's proved for `:failed(reason)`. For `:not_tried`, it's proved that some fetch failed, and only tested that this id wasn't tried.
+- Each id in `problems` is as you typed it, and its cause is what happened to that id. That's proved for `:failed(reason)`. For `:not_tried`, it's proved that some fetch failed as `:busy`, `:no_turn` or `:no_answer`, or with a status above 500, and only tested that this id wasn't tried.
 - A fill asks the register only for its own ids that need a fetch, never twice for one, and for nothing after `:busy` or `:no_turn`. The rules for a single fetch above, and for the rate below, hold in a fill too.
 - `book.heights` gives one height for each pair, in order, carried from the book's record for that id, with that record and its fetch day. How you typed an id doesn't change its height.
 - `book.heights` is refused if the book lacks an id or the records mix realizations, and for nothing else. `NotInBook` names exactly the ids that it lacks, as you typed them.

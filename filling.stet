@@ -265,6 +265,7 @@ fn after_failure(outages: Outages, reason: Reason) -> Progress {
   if outages + 1 < max_outages { :going(outages + 1) } else { :stopped }
 }
 
+// A 500 is about its one benchmark.
 fn is_outage(reason: Reason) -> Bool {
-  reason is :no_answer(_) or (reason is :status(status) and status >= 500)
+  reason is :no_answer(_) or (reason is :status(status) and status > 500)
 }

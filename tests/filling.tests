@@ -80,7 +80,7 @@ test "fetching stops after three outages in a row" {
   earlier = grants.Site.asked.size
 
   failures: List<FakeFailure> = [
-    :status(500),
+    :status(502),
     :timed_out,
     :status(404),
     :status(502),
@@ -93,7 +93,7 @@ test "fetching stops after three outages in a row" {
   expect grants.Site.asked[earlier..] == ids[..6]
   expect filled.book == book
   expect filled.report.problems[..6] == [
-    failed("N1", :status(500)),
+    failed("N1", :status(502)),
     failed("N2", timed_out()),
     failed("N3", :unknown),
     failed("N4", :status(502)),
@@ -105,8 +105,9 @@ test "fetching stops after three outages in a row" {
 
 test "a fetch that isn't an outage starts the count again" {
   ids = publish_numbered(7)
-  for at in [0, 1, 3, 4, 5] { grants.Site.fail_next(ids[at], :status(500)) }
-  between: FakeFailure? = each(none, :status(499), :status(301), :cut_short, :body("{a}\n"))
+  for at in [0, 1, 3, 4, 5] { grants.Site.fail_next(ids[at], :status(502)) }
+  between: FakeFailure? =
+    each(none, :status(500), :status(499), :status(301), :cut_short, :body("{a}\n"))
   if between is some(failure) { grants.Site.fail_next("N3", failure) }
 
   _ = fill(Book.new(), ids)
