@@ -58,3 +58,17 @@ test "a deadline doesn't cost a request its place in line" {
   expect endings.count(ending => ending.outcome is not :served) == 0
   expect endings.map(ending => ending.at.seconds()) == List.filled_by(count, n => n / 60 * 70)
 }
+
+test "requests that got no turn use none of the rate" {
+  (count, time_limit) = each((1, 30s), (60, 30s), (60, forever))
+  endings = run(
+    List.filled(60, Caller { starts_at: 0s, held_for: 30s })
+      + List.filled(60, Caller { starts_at: 65s, time_limit: 15s })
+      + List.filled(count, Caller { starts_at: 100s, time_limit })
+  )
+
+  expect endings[..60] == List.filled(60, Ending { outcome: :served, at: 30s })
+  expect endings[60..120].all(ending => ending.outcome is :no_turn and ending.at <= 80s)
+  expect endings[120..] == List.filled(count, Ending { outcome: :served, at: 100s })
+  expect grants.Site.asked.size == 60 + count
+}
