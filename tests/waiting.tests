@@ -72,3 +72,85 @@ test "requests that got no turn use none of the rate" {
   expect endings[120..] == List.filled(count, Ending { outcome: :served, at: 100s })
   expect grants.Site.asked.size == 60 + count
 }
+
+test "a request is refused at once if no turn could come in time, even from the back of the line" {
+  (ahead, pause) = each((60, 0s), (61, 0s), (60, 5s), (0, 5m))
+  (endings, _) = tasks.all(
+    () => run(
+      List.filled(ahead, Caller { starts_at: 0s }) + [Caller { starts_at: 2s, time_limit: 1m }]
+    ),
+    () => {
+      _ = tasks.sleep(1s)
+      Pace.pause(pause)
+    },
+  )
+  expect endings[ahead] == Ending { outcome: :no_turn, at: 2s }
+}
+
+// README.md's rules, for callers in order of starting. Each gets the first turn that's free once
+// those before it have theirs, unless its deadline comes first. A call lasts until its deadline at
+// most. For a caller that gets no turn, this gives the latest time at which it may be told.
+fn model(callers: [Caller]) -> List<Ending> {
+  var counted_until = List<Duration>(), latest_turn = 0s, endings = List<Ending>()
+  for caller in callers {
+    deadline = caller.starts_at + caller.time_limit
+    free_at = counted_until.sorted().reversed().get(59) else 0s
+    turn = max(max(caller.starts_at, latest_turn), free_at)
+    if turn >= deadline {
+      endings.push(Ending { outcome: :no_turn, at: deadline })
+      continue
+    }
+
+    end = min(turn + caller.held_for, deadline)
+    endings.push(Ending { outcome: if end < deadline { :served } else { :no_answer }, at: end })
+    counted_until.push(max(turn + 70s, end + 1m))
+    latest_turn = turn
+  }
+
+  endings
+}
+
+type CrowdSize = Int where 30 <= it <= 90
+type Seconds = Int where 0 <= it <= 100
+type Patience = Int where 0 <= it <= 300
+data Crowd { size: CrowdSize, gap: Seconds, time_limit: Patience?, held_for: Seconds? }
+type Crowds = List<Crowd> where it.size <= 5
+
+// Callers start a millisecond apart, and deadlines fall in the other half of each second. So
+// nothing depends on which of two tasks runs first at the same instant.
+fn expect_as_model(crowds: [Crowd]) {
+  var callers = List<Caller>(), start = 0s
+  for crowd in crowds {
+    start += 1s * crowd.gap
+    for _ in 0..crowd.size {
+      callers.push(Caller {
+        starts_at: start + 1ms * callers.size,
+        time_limit: crowd.time_limit.map(seconds => 1s * seconds + 500ms) else forever,
+        held_for: 1s * (crowd.held_for else 0),
+      })
+    }
+  }
+
+  expected = model(callers)
+  for n, ending in run(callers) {
+    if expected[n].outcome is :no_turn {
+      expect ending.outcome is :no_turn and ending.at <= expected[n].at
+    } else {
+      expect ending == expected[n]
+    }
+  }
+}
+
+test "callers are served in order, each as soon as its turn is due" (crowds: Crowds) {
+  expect_as_model(crowds)
+}
+
+// Generated crowds seldom make a long line in which deadlines are only just met or missed.
+test "callers are served in order from a long line, whatever their deadlines" {
+  expect_as_model([
+    Crowd { size: 60, gap: 0, time_limit: none, held_for: each(none, 30) },
+    Crowd { size: 90, gap: 0, time_limit: each(none, 80, 240), held_for: each(none, 100) },
+    Crowd { size: 90, gap: 0, time_limit: each(none, 80, 240), held_for: none },
+    Crowd { size: 60, gap: each(0, 100), time_limit: none, held_for: none },
+  ])
+}
