@@ -58,9 +58,8 @@ pub fn Turns.try_take(edit self, now: MonotonicTime) -> Decision {
   @latest = at
   @counting.retain(turn => turn.time_left(at) > 0s)
 
-  if now < @paused_until { return :wait(@paused_until - now) }
-  if @counting.size >= published_rate.n {
-    return :wait(@counting.map(turn => turn.time_left(at)).min() else never)
+  if now < @paused_until or @counting.size >= published_rate.n {
+    return :wait(@time_until_room(now))
   }
 
   turn = Turn { number: @next_number, given_at: at }
@@ -68,6 +67,15 @@ pub fn Turns.try_take(edit self, now: MonotonicTime) -> Decision {
   @counting.push(turn)
   @given = proof_only(@given + [turn])
   :allowed(turn.number)
+}
+
+// The least time until there could be a turn, or zero if there's one now. It counts nothing.
+pub fn Turns.time_until_room(self, now: MonotonicTime) -> Duration {
+  pause = max(@paused_until - now, 0s)
+  if @counting.size < published_rate.n { return pause }
+
+  at = max(now, @latest)
+  max(pause, @counting.map(turn => turn.time_left(at)).min() else never)
 }
 
 // Notes that this turn's call has ended. Saying so again changes nothing.

@@ -58,3 +58,18 @@ test "a turn counts until a minute after its call ends, and never for less than 
   expect turns.try_take(start + counts_for - 1us) == :wait(1us)
   expect turns.take_up_to(60, start + counts_for) == 1
 }
+
+test "there's room once the pause is over and the oldest turn has stopped counting" {
+  start = Clock.monotonic()
+  var turns = Turns.new()
+  expect turns.take_up_to(59, start) == 59
+  expect turns.time_until_room(start) == 0s
+  expect turns.take_up_to(1, start + 5s) == 1
+  expect turns.time_until_room(start + 5s) == 65s
+  expect turns.time_until_room(start + 1h) == 0s
+
+  turns.pause_until(start + 20s)
+  expect turns.time_until_room(start + 5s) == 65s
+  turns.pause_until(start + 5m)
+  expect turns.time_until_room(start + 5s) == 295s
+}
