@@ -1,0 +1,28 @@
+// Keeps the tasks that are waiting for a turn in the order that they asked. It knows nothing of
+// their deadlines or of the rate.
+
+must only panic explicitly
+
+import sorted { SortedMap }
+import tasks { Notify }
+
+pub type Line { waiting: SortedMap<Int, Notify> = SortedMap.new(), next_number: Int = 0 }
+
+pub fn Line.new() -> Line { Line {} }
+
+// Adds the task that waits on this key at the back, and returns its place's number.
+pub fn Line.join(edit self, key: Notify) -> Int {
+  number = @next_number
+  @next_number += 1
+  _ = @waiting.put(number, key)
+  number
+}
+
+pub fn Line.is_first(self, number: Int) -> Bool { @waiting.first()?.key == number }
+
+// Gives up a place, wherever it is, and returns the key of the task that's now first. Doing so
+// again changes nothing.
+pub fn Line.leave(edit self, number: Int) -> Notify? {
+  _ = @waiting.remove(number)
+  @waiting.first()?.value
+}
