@@ -20,6 +20,7 @@
 14. If my ids have no small letters, they're used and named exactly as I typed them.
 15. A refusal that the demo or an example prints names every benchmark that it's about.
 16. A fill that fetches no record removes one at most.
+17. A request of mine that gets no turn uses none of the rate.
 
 ## Other rules
 - The protocol and the rate are README.md's. So a benchmark's rate is in nanometres a day, and negative for sinking.
@@ -36,7 +37,7 @@
 - Benchmarks are fetched one at a time, in order. Except in a fill, the first that fails ends the request, even if those before it already mix realizations.
 - A 429, or a 503 with Retry-After, fails the request as `:busy`, and holds up every task's next fetch for that time. That's a minute if a 429 gives none, and a day at most.
 - A Retry-After that comes to no time, such as 0 or a date that has passed by this machine's clock, counts as not given. So its 429 pauses for a minute, and its 503 fails as `:status(503)` and starts no pause.
-- A request waits as long as its turn takes, unless its task has a deadline. If the turn would come too late, it fails as `:no_turn`.
+- A request waits as long as its turn takes, unless its task has a deadline. If the turn would come too late, it fails as `:no_turn`. That's at once if no turn could be free in time even with nobody ahead of it, and otherwise at the deadline. Each fetch joins the back of the line, and keeps its place until then.
 - While 60 calls are still going, no other request gets a turn, however long the lent client holds them back.
 - Redirects aren't followed, since each would be a request that took no turn. One fails the request as `:status`.
 - A fill is one request. Where these rules fail a request for an id, a fill lists that id with the same reason.

@@ -170,7 +170,7 @@ demo/main.stet prints heights, and demo/register is a sample register that any f
 
 A number has no plus sign or leading zeros, and a sigma isn't negative. A 200 whose body is over 65,536 bytes fails as `:no_answer`, without being read whole. An error's status and Retry-After count even if its page is larger than that or breaks off, both through `grants.allow` and through a provider of your own that forwards the request as it is.
 
-The register allows 60 requests in any minute, and answers 429 beyond that. The package waits for its turn. It counts each request until a minute after its call ends, and for 70 seconds at least, since one that's given up on can take 10 to arrive. Separate processes don't share a count.
+The register allows 60 requests in any minute, and answers 429 beyond that. The package waits for its turn, and serves tasks in the order that they asked, whatever their deadlines. It counts each request until a minute after its call ends, and for 70 seconds at least, since one that's given up on can take 10 to arrive. Separate processes don't share a count.
 
 ## What's proved
 Here, ids that differ only in small letters and capitals count as one id. A *fetch* is one try at one benchmark, and a *turn* is the Pacer's permission to send it.
@@ -202,6 +202,7 @@ Here, ids that differ only in small letters and capitals count as one id. A *fet
 - Each request to the register takes a turn of its own from your Pacer, and holds it until its call ends. The package doesn't wait between the turn and the sending, and sets a timeout of 10 seconds at most.
 - The register never sees more than 60 of a Pacer's requests in a minute, however many tasks ask and however long your client holds them back. That leaves out a request that gets no answer and arrives late (see below).
 - A Pacer never gives more than 60 turns in any 70 seconds.
+- A fetch that fails as `:no_turn` takes no turn and sends nothing, and only turns that were given count toward the rate.
 - A 429 always fails as `:busy`. After any `:busy(wait)`, the wait is longer than zero, and the Pacer gives no task a turn until it's over. That the wait is Retry-After's, or else a minute, and which 503s start a pause, are only tested.
 
 ### Where the proofs stop
@@ -211,8 +212,8 @@ Here, ids that differ only in small letters and capitals count as one id. A *fet
 - The count is one Pacer's. It can't be copied, but calling `Pacer.new` just once is up to you.
 
 ### Only tested
-- That a waiting task gets its turn as soon as it's due, and that std's Limiter gives up only for a deadline or a cancel. Turns are in order too, except behind calls that last over 10 seconds. One bug is known: in a long line, a task with a deadline can lose its turn to later ones (see REVIEWS.md).
-- That a task that's stopped by a panic gives its turn back.
+- That tasks get their turns in order, each as soon as it's due, and give up only for a deadline or a cancel. Crowds with any deadlines and slow calls are compared with a plain model.
+- That a task that's stopped by a panic gives back its turn, or its place in line.
 - Which ids and names are valid, and the limits of a record's numbers. The claims share those definitions with the code.
 - That a large answer takes at most 5 MB more memory than a good one, and that a large or broken error page keeps its Retry-After. Both are tried over real HTTP.
 - That a fill stops after three outages in a row and for nothing else besides `:busy` and `:no_turn`, that a 404 removes its record wherever the rule above allows it, that a fill which would remove several doesn't remove just one, and which day is a fetch day. Also the order of a report, and that it has nothing extra. Fills are compared with a plain model.

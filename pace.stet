@@ -1,14 +1,14 @@
 // Keeps all of a program's requests within the register's published rate.
 //
-// The limiter lines up the tasks that are waiting, and wakes each when its turn is due. It has no
-// claims, so `Turns`, which is proved, has the last word. They count alike, except that only
-// `Turns` goes on counting a request whose call outlasts its timeout.
+// Tasks wait in a `Line`, and only the first asks `Turns`, which keeps the one count. std's Limiter
+// and Semaphore wouldn't do for the line, since they may pass over a task that has a deadline.
 
 part of benchmarks
 
-import rate_limit { micros_of }
+import rate_limit
 import tasks
 import ./turns { Turns, request_timeout }
+import ./waiting_line { Line }
 
 // What `Pace.take_turn` returns. A program has no need to call that itself.
 pub type Decision = turns.Decision
@@ -17,29 +17,53 @@ pub const published_rate: rate_limit.WindowLimit = turns.published_rate
 
 // The fields are private, so that a program can't give it another rate. It's unique, since a copy
 // would have a count of its own.
-pub unique type Pacer { limiter: rate_limit.Limiter, turns: Turns }
+pub unique type Pacer { line: Line, turns: Turns }
   claim every method { turns.keeps_turns(old @turns.given, @turns.given) }
   claim every method { @turns.paused_until >= old @turns.paused_until }
 
 // Provide this once, around everything that fetches. Each Pacer has a count of its own.
-pub locked port Pace = Pacer { handle, take_turn, end_turn, pause }
+pub locked port Pace = Pacer {
+  time_until_room,
+  join_line,
+  is_first,
+  leave_line,
+  take_turn,
+  end_turn,
+  pause,
+}
+
+// A task leaves the line when this is dropped, even if that's because it was stopped.
+unique type Place { number: Int, key: tasks.Notify } cleanup leave_line(number)
+
+// A stop that comes before the wake has the cleanup run again, so the next task is always woken.
+fn leave_line(number: Int) {
+  if Pace.leave_line(number) is some(next) { next.wake_all() }
+}
 
 // Hold this for as long as its request's call lasts. The turn ends when it's dropped, even if
 // that's because its task was stopped.
 unique type HeldTurn { number: Int } cleanup Pace.end_turn(number)
 
-pub fn Pacer.new() -> Pacer uses tasks {
+pub fn Pacer.new() -> Pacer {
   claim result.turns == Turns.new()
 
-  // The register counts a request when it arrives, which may be any time before its timeout.
-  limiter = rate_limit.Limiter.new(published_rate, margin: request_timeout)
-  Pacer { limiter, turns: Turns.new() }
+  Pacer { line: Line.new(), turns: Turns.new() }
 }
 
-fn Pacer.handle(edit self, request: rate_limit.Request) -> rate_limit.Response {
+fn Pacer.time_until_room(self) -> Duration { @turns.time_until_room(Clock.monotonic()) }
+
+fn Pacer.join_line(edit self, key: tasks.Notify) -> Int {
   claim @turns == old @turns
 
-  @limiter.handle(request)
+  @line.join(key)
+}
+
+fn Pacer.is_first(self, number: Int) -> Bool { @line.is_first(number) }
+
+fn Pacer.leave_line(edit self, number: Int) -> tasks.Notify? {
+  claim @turns == old @turns
+
+  @line.leave(number)
 }
 
 // The clock is read under the lock, so the turns of all cores are in order.
@@ -63,7 +87,6 @@ fn Pacer.pause(edit self, wait: Duration) {
   claim @turns.given == old @turns.given and @turns.latest == old @turns.latest
 
   @turns.pause_until(Clock.monotonic() + wait)
-  @limiter.pause(wait)
 }
 
 // Waits until one more request may be sent, and counts it.
@@ -72,7 +95,22 @@ fn wait_for_turn() -> HeldTurn fails tasks.CancelReason {
     last Pace.take_turn returned :allowed(number) and number == result.number
   }
 
-  claim if fails { rate_limit.wait_for_turn_from failed _ or sleep failed _ }
+  // A request that gets no turn uses none of the rate.
+  claim if fails { Pace.take_turn never returned :allowed(_) }
+
+  // It gives up only for its task's deadline or a cancel.
+  claim if fails {
+    is_too_late returned true or wait_until_first failed _ or sleep failed _
+  }
+
+  // It asks for a turn only from the front of the line, and always gives its place up.
+  claim before Pace.take_turn() {
+    last Pace.join_line(_) returned number
+      and Pace.is_first(number) returned true
+      and Pace.leave_line never called
+  }
+
+  claim after Pace.join_line(_) returned number { Pace.leave_line(number) called }
 
   // It waits in the program's own line.
   claim never uses Pacer.new
@@ -81,8 +119,12 @@ fn wait_for_turn() -> HeldTurn fails tasks.CancelReason {
   claim before tasks.Tasks.sleep { Pace.take_turn never returned :allowed(_) }
   claim before tasks.Tasks.wait { Pace.take_turn never returned :allowed(_) }
 
-  rate_limit.wait_for_turn_from(request => Pace.handle(request))
+  if is_too_late() { fail why_stopped() }
+
+  key = tasks.Notify.new()
+  place = Place { number: Pace.join_line(key), key }
   loop {
+    wait_until_first(place)
     match Pace.take_turn() {
       :allowed(number) => return HeldTurn { number }
       :wait(wait) => sleep(wait)
@@ -90,9 +132,21 @@ fn wait_for_turn() -> HeldTurn fails tasks.CancelReason {
   }
 }
 
+fn wait_until_first(place: Place) fails tasks.CancelReason {
+  is_first = place.key.wait_until(() => Pace.is_first(place.number))
+
+  // A task that's canceled could send nothing, so it mustn't go on to take a turn.
+  if not is_first or not tasks.may_wait() { fail why_stopped() }
+}
+
+// This doesn't count the tasks that are ahead in line, since any of them may give up.
+fn is_too_late() -> Bool { Pace.time_until_room() >= tasks.deadline_left() }
+
+fn why_stopped() -> tasks.CancelReason { tasks.cancel_reason() else :timed_out }
+
 fn sleep(wait: Duration) fails tasks.CancelReason {
   claim fails == (tasks.Tasks.sleep never returned :woke)
   claim tasks.Tasks.sleep called
 
-  if tasks.sleep(wait) is not :woke { fail tasks.cancel_reason() else :timed_out }
+  if tasks.sleep(wait) is not :woke { fail why_stopped() }
 }

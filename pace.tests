@@ -1,13 +1,7 @@
 import cores
 import sim
 
-// A Pacer whose limiter lets everything through, as a faulty one might.
-fn lax_pacer() -> Pacer {
-  limiter = rate_limit.Limiter.new(rate_limit.WindowLimit { n: 1000, per: 1ms })
-  Pacer { limiter, turns: Turns.new() }
-}
-
-test "the count of turns holds the rate even if the limiter doesn't" with Pace = lax_pacer() {
+test "the count of turns holds the rate" with Pace = Pacer.new() {
   sim.set_max_delay(0ms)
   start = Clock.monotonic()
   waits = tasks.map_index(130, _ => {
@@ -18,13 +12,13 @@ test "the count of turns holds the rate even if the limiter doesn't" with Pace =
   expect waits.sorted() == List.filled(60, 0s) + List.filled(60, 70s) + List.filled(10, 140s)
 }
 
-test "a task that the count holds back gives up at its deadline" with Pace = lax_pacer() {
+test "a task that the count holds back past its deadline gives up" with Pace = Pacer.new() {
   for _ in 0..60 { _ = wait_for_turn() }
   expect tasks.limit_waits(30s, () => { _ = wait_for_turn() }) fails :timed_out
   expect Pace.take_turn.calls.count(call => call.result is some(:allowed(_))) == 60
 }
 
-test "a pause holds up a task that's already past the limiter" with Pace = lax_pacer() {
+test "a pause holds up a task that's already first in line" with Pace = Pacer.new() {
   for _ in 0..60 { _ = wait_for_turn() }
   start = Clock.monotonic()
   _ = tasks.all(
@@ -79,4 +73,51 @@ test "a task that's stopped while it holds a turn doesn't keep it" with Pace = P
   start = Clock.monotonic()
   _ = tasks.limit_waits(5m, () => wait_for_turn())
   expect (Clock.monotonic() - start).seconds() <= 70
+}
+
+test "a task that's stopped while it waits doesn't hold up the line" with Pace = Pacer.new() {
+  sim.allow_panics(1)
+  for _ in 0..60 { _ = wait_for_turn() }
+  start = Clock.monotonic()
+  expect tasks.isolated(() => tasks.each_index(3, n => {
+    if n < 2 { _ = wait_for_turn() }
+    _ = tasks.sleep(1s)
+    if n == 2 { panic("another part of this work has a bug") }
+  })) fails _
+
+  _ = tasks.limit_waits(5m, () => wait_for_turn())
+  expect (Clock.monotonic() - start).seconds() == 70
+}
+
+test "tasks that are canceled take no turn, and hold up nobody" with Pace = Pacer.new() {
+  sim.set_max_delay(0ms)
+  for _ in 0..60 { _ = wait_for_turn() }
+  start = Clock.monotonic()
+  seconds = simulate(only: [], () => tasks.map_index(120, n => {
+    if n % 2 == 0 {
+      _ = wait_for_turn()
+    } else {
+      expect tasks.cancel_when(
+        () => { _ = wait_for_turn() },
+        () => { _ = tasks.sleep(10s) },
+      ) fails :by_sibling
+    }
+
+    (Clock.monotonic() - start).seconds()
+  }))
+
+  expect seconds == List.filled_by(120, n => if n % 2 == 0 { 70 } else { 10 })
+}
+
+test "a task that's canceled or out of time takes no turn, though one is free"
+    with Pace = Pacer.new() {
+  expect tasks.limit_waits(0s, () => { _ = wait_for_turn() }) fails :timed_out
+  expect tasks.cancel_when(
+    () => {
+      _ = tasks.sleep(1h)
+      _ = wait_for_turn()
+    },
+    () => {},
+  ) fails :by_sibling
+  expect Pace.take_turn never called
 }

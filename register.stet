@@ -221,7 +221,9 @@ spec fn was_sent_too_much() -> Bool {
 spec fn is_what_happened(reason: Reason, id: Name) -> Bool {
   match reason {
     :invalid_id => false
-    :no_turn(why) => wait_for_turn failed why and grants.Site.send never called
+    :no_turn(why) => wait_for_turn failed why
+      and Pace.take_turn never returned :allowed(_)
+      and grants.Site.send never called
     :unknown => was_answered_with(404)
     :busy(wait) => Pace.pause(wait) called and (was_answered_with(429) or was_answered_with(503))
     :status(status) => was_answered_with(status) and status is not 200 | 404 | 429
