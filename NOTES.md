@@ -1,7 +1,7 @@
 # Notes
 
 ## Open questions
-1. **If I type one id in two ways, should a report or a refusal name both?** `gone-1` and `GONE-1` are taken to be one id that's repeated, so it's named once, as I first typed it. That goes for an invalid id too. To find every mention in a field file, search it without regard to case.
+None.
 
 ## Rules that must always hold
 1. I never get heights from two datum realizations in one answer. The refusal tells me which benchmarks conflict.
@@ -33,7 +33,7 @@
 - Nothing is kept between requests, except in a book that I pass in, so a later one sees a revised record.
 - An id that's repeated gets its height each time, and an empty request gets an empty answer.
 - Except in a fill, every id is checked before anything is sent.
-- In the ids that I give, a to z stand for their capitals, and nothing else is forgiven. Ids that differ only in that way are the same id, in all of these rules.
+- In the ids that I give, a to z stand for their capitals, and nothing else is forgiven. Ids that differ only in that way are the same id, in all of these rules. So an id that I type in two ways is named once, as I first typed it, even if it's invalid.
 - Benchmarks are fetched one at a time, in order. Except in a fill, the first that fails ends the request, even if those before it already mix realizations.
 - A 429, or a 503 with Retry-After, fails the request as `:busy`, and holds up every task's next fetch for that time. That's a minute if a 429 gives none, and a day at most.
 - A Retry-After that comes to no time, such as 0 or a date that has passed by this machine's clock, counts as not given. So its 429 pauses for a minute, and its 503 fails as `:status(503)` and starts no pause.
@@ -44,6 +44,10 @@
 - Only fetches count toward a fill's three failures in a row. An id that's invalid, repeated or needs no fetch doesn't break the run, and a fetch with any other outcome does. Each fill starts at none.
 - A fill has fetched a record only if the register sent it in that fill, revised or not. An id that needed no fetch doesn't count, and a 404 for an id that the book lacks isn't a removal.
 - A fetch day is by this machine's clock. It replaces the held one even if it's earlier, and a "fresh since" in the future has every id fetched, once.
+- A fetch day in the future counts as fresh.
 - A fill leaves alone the records that I didn't ask for, however old they are.
 - Heights from a book treat an invalid id as one that the book lacks.
 - Reading a book checks its form, and not its truth. A digit that was changed to another isn't noticed.
+- The control book's example saves once, when its fill has ended, and of two runs at once the last to save wins. If a refresh fails, it logs the problems, gives the stale records' heights and exits with 0.
+- A request that the lent client or its grant refuses to send has had its turn, and fails as `:no_answer`.
+- The stand-in's `:cut_short` fails as `:not_a_line`, where a real connection that breaks off fails as `:no_answer`.

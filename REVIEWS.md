@@ -1,5 +1,7 @@
 # Reviews
 
+None of the findings below is open. The three bugs are fixed, and so is the first question of each review, by the rules for a fill in README.md. The owner settled the other questions as the package behaves.
+
 ## 2027-01-07, of c889078
 One small bug, in the order of turns. No wrong height was found, nor a panic or a benchmark that was fetched twice.
 
