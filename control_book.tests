@@ -122,6 +122,24 @@ test "a refusal is for the first line that's wrong" {
   }
 }
 
+test "a refusal says which line is wrong, and how" {
+  a = "A RVD2011 2027-01-01 5000000 2000 -10000 0"
+  (text, line, why) = each(
+    (text_of([]), 1, "it's missing"),
+    (text_of(["control-book 2", "end 0"]), 1, "it isn't `control-book 1`"),
+    ("control-book 1\nend 0", 2, "it doesn't end in a line feed"),
+    (text_of([header, "{a} 2027-02-30", "end 1"]), 2, "it doesn't end in a valid fetch day"),
+    (
+      text_of([header, "{a} 2027-01-07", "{a} 2027-01-07", "end 2"]),
+      3,
+      "A is repeated or out of order",
+    ),
+    (text_of([header, "end 0", ""]), 3, "it comes after the end of the book"),
+  )
+  message = Book.parse(text).text() catch refusal { "{refusal}" }
+  expect message == "can't read line {line} of the control book: {why}"
+}
+
 expect "{BookError { line: 3, flaw: :wrong_count(1) }}"
   == "can't read line 3 of the control book: it isn't `end 1`"
 

@@ -12,6 +12,9 @@ cp -R demo/register "$work/register"
 mkdir "$work/register/benchmarks/MOVED"
 echo "MOVED RVD2011 2011-06-15 0 0 0 0" > "$work/register/benchmarks/MOVED/index.html"
 
+echo "LOW RVD2011 2027-01-01 50 0 -10000 0" > "$work/register/benchmarks/LOW"
+echo "ZERO RVD2011 2027-01-01 60 0 -10000 0" > "$work/register/benchmarks/ZERO"
+
 timeout 60 python3 -u -m http.server 0 --bind 127.0.0.1 --directory "$work/register" \
   > "$work/started" 2> "$work/requests" &
 server=$!
@@ -34,6 +37,25 @@ END
 "$work/demo" 2027-01-07 hv1041 Pl-7 HV1041 > "$work/typed"
 diff "$work/heights" "$work/typed"
 [ "$(grep -c 'GET /benchmarks/' "$work/requests")" = 4 ]
+
+# A height just below zero keeps its sign, and zero has none.
+"$work/demo" 2027-01-07 low zero > "$work/heights"
+diff - "$work/heights" <<END
+LOW: -0.000010 m ± 0.000 mm in RVD2011
+ZERO: 0.000000 m ± 0.000 mm in RVD2011
+END
+
+# The arguments are a command, which has to send nothing, print no height and exit with 2.
+expect_usage_error() {
+  status=0
+  "$@" > "$work/heights" 2> "$work/error" || status=$?
+  [ "$status" = 2 ]
+  [ ! -s "$work/heights" ]
+  [ "$(grep -c 'GET /benchmarks/' "$work/requests")" = 6 ]
+}
+
+expect_usage_error "$work/demo" 2027-02-30 LOW
+expect_usage_error env -u REGISTER_URL "$work/demo" 2027-01-07 LOW
 
 # The first argument is part of the message, and the rest are ids.
 expect_refusal() {

@@ -1,6 +1,8 @@
 // Fills books from the stand-in register, as an importing program's tests would.
 
-import benchmarks { Book, FakeFailure, Problem, Reason, Record, Report, Revision, fill, heights_at }
+import benchmarks {
+  Book, FakeFailure, Problem, Reason, Record, Report, Revision, fetch_records, fill, heights_at,
+}
 import clock { FakeClock }
 import grants
 import sim
@@ -179,6 +181,25 @@ test "a fill keeps what it fetched before its deadline" {
   expect grants.Site.over_rate == 0
 }
 
+test "a fill that's canceled returns what it has, and the next asks for the rest" {
+  ids = publish_numbered(63)
+  start = Clock.monotonic()
+  first = tasks.cancel_when(() => fill(Book.new(), ids), () => { _ = tasks.sleep(10s) })
+  expect (Clock.monotonic() - start).seconds() == 10
+  expect held(first.book) == ids[..60].sorted()
+  expect first.report.problems.map(problem => "{problem}") == [
+    "can't fetch benchmark N61: it was canceled before its turn came",
+    "benchmark N62 wasn't tried, since fetching had stopped",
+    "benchmark N63 wasn't tried, since fetching had stopped",
+  ]
+  expect grants.Site.asked == ids[..60]
+
+  second = fill(first.book, ids)
+  expect (Clock.monotonic() - start).seconds() == 70
+  expect grants.Site.asked == ids
+  expect held(second.book) == ids.sorted()
+}
+
 test "a filled book is written in order of id, with its fetch days" {
   publish([a, b])
   book = fill(Book.new(), ["B", "A"]).book
@@ -264,6 +285,35 @@ test "a 404 is believed if its record is the only one that would go" {
     problems: [failed("a", :unknown), failed("N1", :unknown), failed("N2", :unknown)],
     withdrawn: [Record.parse(line_of("A"))],
   }
+}
+
+// Answers B with a 503 that asks for a pause, which the stand-in can't be told to do.
+type DownForB {}
+
+DownForB is grants.Site {
+  fn send(self, service: Str, path: Str, request: web.Request) -> grants.Site.send {
+    answer = grants.Site.send(service, path, request)
+    if path != "/benchmarks/B" { return answer }
+    :ok(web.reply(503, headers: [("retry-after", "300")]))
+  }
+}
+
+test "a lone 404 is believed even if a pause then stops the fill" {
+  publish([line_of("B"), line_of("C")])
+  start = Clock.monotonic()
+  filled = with grants.Site = DownForB {} {
+    fill(stale_book(["A", "B", "C"]), ["A", "B", "C"], new_year)
+  }
+
+  expect grants.Site.asked == ["A", "B"]
+  expect filled.book == stale_book(["B", "C"])
+  expect filled.report == Report {
+    problems: [failed("A", :unknown), failed("B", :busy(5m))] + not_tried(["C"]),
+    withdrawn: [Record.parse(line_of("A"))],
+  }
+
+  expect fetch_records(["C"])[0].line() == line_of("C")
+  expect (Clock.monotonic() - start).seconds() == 300
 }
 
 test "no failure but a 404 touches a held record" {

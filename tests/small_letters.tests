@@ -2,7 +2,7 @@
 
 import benchmarks {
   Book, BookError, FetchError, MixedRealizations, Name, NotInBook, Problem, Reason, Record, Report,
-  Revision, fetch_records, fill, heights_at,
+  Revision, carry_all, fetch_records, fill, heights_at,
 }
 import clock { FakeClock }
 import grants
@@ -58,6 +58,44 @@ test "a refusal for mixed realizations keeps the register's spelling" {
   ids_by_realization: Map<Name, Set<Name>> =
     Map.of_pairs([("R1", Set.of(["HV1041"])), ("R2", Set.of(["OLD-88"]))])
   expect heights_at(["hv1041", "old-88"], today) fails MixedRealizations { ids_by_realization }
+}
+
+fn publish_mixed() -> List<Record> {
+  records = ["A RVD2011", "B RVD2011", "OLD-88 RVD1988"].map(start => {
+    Record.parse("{start} 2027-01-01 5000000 2000 -10000 0")
+  })
+
+  for published in records { grants.Site.publish(published) }
+  records
+}
+
+test "a failed fetch ends a request whose earlier records already mix realizations" {
+  _ = publish_mixed()
+  expect heights_at(["A", "OLD-88", "gone", "B"], today) fails FetchError {
+    id: "gone",
+    reason: :unknown,
+  }
+
+  expect grants.Site.asked == ["A", "OLD-88", "GONE"]
+}
+
+test "records that mix realizations are fetched, and only carrying them together is refused" {
+  published = publish_mixed()
+  records = fetch_records(["A", "old-88", "a"])
+  expect grants.Site.asked == ["A", "OLD-88"]
+  expect records == [published[0], published[2], published[0]]
+
+  message = {
+    _ = carry_all(records, today)
+    ""
+  } catch refusal {
+    "{refusal}"
+  }
+
+  expect message
+    == "the benchmarks come from different datum realizations: RVD2011 has A; RVD1988 has OLD-88"
+  expect carry_all(records[1..2], today).map(height => (height.height_um, height.sigma_um))
+    == [(4_999_940, 2000)]
 }
 
 test "nothing but small letters is forgiven" {

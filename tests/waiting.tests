@@ -1,6 +1,6 @@
 // Has many tasks share a Pacer, and checks when each is served.
 
-import benchmarks { Pace, Record, fetch_records }
+import benchmarks { FetchError, Pace, Record, fetch_records }
 import grants
 import sim
 import tasks
@@ -85,6 +85,49 @@ test "a request is refused at once if no turn could come in time, even from the 
     },
   )
   expect endings[ahead] == Ending { outcome: :no_turn, at: 2s }
+}
+
+fn line_of(id: Str) -> Text { "{id} RVD2011 2027-01-01 5000000 2000 -10000 0" }
+
+test "a long request joins the back of the line for each fetch, so a short one gets in" {
+  ids = List.filled_by(160, n => "N{n + 1}")
+  for id in ids + ["A"] { grants.Site.publish(Record.parse(line_of(id))) }
+  start = Clock.monotonic()
+  _ = tasks.all(
+    () => {
+      expect fetch_records(ids).map(published => published.line()) == ids.map(id => line_of(id))
+      expect (Clock.monotonic() - start).seconds() == 140
+    },
+    () => {
+      _ = tasks.sleep(2s)
+      expect fetch_records(["A"])[0].line() == line_of("A")
+      expect (Clock.monotonic() - start).seconds() == 70
+    },
+  )
+  expect grants.Site.asked == ids[..61] + ["A"] + ids[61..]
+}
+
+test "a request whose turn might still come in time keeps its place until its deadline" {
+  for id in ["A", "B", "C"] { grants.Site.publish(Record.parse(line_of(id))) }
+  start = Clock.monotonic()
+  _ = tasks.all(
+    () => tasks.each_index(120, _ => { _ = fetch_records(["A"]) }),
+    () => {
+      _ = tasks.sleep(2s)
+      expect tasks.limit_waits(100s, () => fetch_records(["B"])) fails FetchError {
+        id: "B",
+        reason: :no_turn(:timed_out),
+      }
+
+      expect (Clock.monotonic() - start).seconds() == 102
+    },
+    () => {
+      _ = tasks.sleep(3s)
+      expect fetch_records(["C"])[0].line() == line_of("C")
+      expect (Clock.monotonic() - start).seconds() == 140
+    },
+  )
+  expect grants.Site.asked == List<Text>.filled(120, "A") + ["C"]
 }
 
 // README.md's rules, for callers in order of starting. Each gets the first turn that's free once
