@@ -4,7 +4,7 @@ pub module
 
 must only panic explicitly
 
-part filling, pace, register
+part fill_fetches, filling, pace, register
 
 import grants
 import time { Date }

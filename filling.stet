@@ -4,9 +4,7 @@ part of benchmarks
 
 import grants
 import tasks
-
-// This many fetches in a row that find the register down stop a fill.
-const max_outages = 3
+import ./typed_id { DistinctIds, TypedId, is_among }
 
 pub data Filled { book: Book, report: Report }
 
@@ -55,7 +53,10 @@ pub fn fill(take book: Book, ids: [Text], fresh_since: Date? = none) -> Filled
   claim every fetch(id) returned answer { result.book.get(id)?.record == answer }
 
   // The report makes nothing up, and only a 404 withdraws a record.
-  claim every problem in result.report.problems { ids.has(problem.id) and is_true(problem) }
+  claim every problem in result.report.problems {
+    ids.has(problem.id) and has_its_real_cause(problem)
+  }
+
   claim every gone in result.report.withdrawn {
     was_unknown(gone.id) and is_lost(gone.id, result.book, book)
   }
@@ -70,85 +71,93 @@ pub fn fill(take book: Book, ids: [Text], fresh_since: Date? = none) -> Filled
   claim never uses tasks except [fetch]
   claim never uses Pace except [fetch]
 
-  spec given = book
-  var filled = Filled { book, report: Report {} }
-  var handled = Set<Text>()
-  var progress = Progress.going(0)
-  var has_fetched = false
-  var unknown = List<Text>()  // The ids of the held records that got a 404.
+  answers = fetch_each(ids_to_fetch(ids, book, fresh_since).list)
+  gone = believed_404s(answers, book)
+
+  var filled = Filled { book, report: Report { problems: answers.problems } }
+  filled.keep(answers.fetched)
+  filled.withdraw(gone)
+  filled
+}
+
+fn ids_to_fetch(ids: [Text], book: Book, fresh_since: Date?) -> DistinctIds {
+  claim are_the_ids_to_fetch(result.list, ids, book, fresh_since)
+
+  var wanted = DistinctIds.new()
   for at, typed in ids {
-    invariant every earlier in ids[..at] { handled.has(earlier.upper_ascii()) }
-    invariant every fetch(name) returned _ { handled.has(name) }
-    invariant every fetch(name) failed _ { handled.has(name) }
-    invariant every grants.Site.send(_, path, _) returned _ {
-      any name in handled { path == "/benchmarks/" + name }
-    }
+    invariant are_the_ids_to_fetch(wanted.list, ids[..at], book, fresh_since)
 
-    invariant if progress is :stopped {
-      was_told_to_stop() or has_met_an_outage()
-    } else {
-      not was_told_to_stop()
-    }
-
-    invariant every other: Text {
-      handled.has(other) or filled.book.get(other) == given.get(other)
-    }
-
-    invariant every other in handled { is_accounted_for(other, filled, given, fresh_since) }
-    invariant every other: Text { is_as_reported(other, filled, given) }
-    invariant every fetch(name) returned answer { filled.book.get(name)?.record == answer }
-    invariant every problem in filled.report.problems { ids.has(problem.id) and is_true(problem) }
-    invariant if has_fetched { fetch returned _ } else { true }
-    invariant filled.report.withdrawn == []
-    invariant every other: Text { not is_lost(other, filled.book, given) }
-    invariant every other in unknown {
-      was_unknown(other)
-        and is_listed(other, filled.report)
-        and filled.book.get(other) == given.get(other)
-        and handled.has(other)
-        and every fetch(name) returned _ { name != other }
-    }
-
-    id = typed.upper_ascii()
-    if handled.has(id) { continue }
-    handled.add(id)
-
-    name = Name.of(id) else {
-      filled.note_problem(typed, :failed(:invalid_id))
-      continue
-    }
-
-    if filled.book.get(id) is some(held) and is_fresh(held, fresh_since) { continue }
-    :going(outages) = progress else {
-      filled.note_problem(typed, :not_tried)
-      continue
-    }
-
-    published = fetch(name) catch error {
-      filled.note_problem(typed, :failed(error.reason))
-      if error.reason is :unknown and filled.book.get(id) is not none { unknown.push(id) }
-      progress = after_failure(outages, error.reason)
-      continue
-    }
-
-    filled.keep(Entry { record: published, fetched_on: time.date(Clock.now()) })
-    has_fetched = true
-    progress = :going(0)
+    id = TypedId.new(typed)
+    if needs_a_fetch(id, book, fresh_since) { wanted.add(id) }
   }
 
-  // A server at a wrong address answers 404 to everything, and that mustn't empty the book.
-  if has_fetched or unknown.size == 1 { filled.withdraw(unknown) }
-  filled
+  wanted
+}
+
+fn needs_a_fetch(id: TypedId, book: Book, fresh_since: Date?) -> Bool {
+  held = book.get(id.capitals) else return true
+  fresh_since is some(day) and held.fetched_on < day
+}
+
+// Returns the ids whose records the fill removes. A server at a wrong address answers 404 to
+// everything, and that mustn't empty the book.
+fn believed_404s(answers: Answers, book: Book) -> List<Text> {
+  held = answers.unknown.filter(name => book.get(name) is not none)
+  if answers.fetched.is_empty() and held.size > 1 { [] } else { held }
+}
+
+fn Filled.keep(edit self, fetched: Map<Text, Entry>) {
+  proved require every name, entry in fetched { entry.record.id == name }
+  claim @has_kept(fetched, old self)
+
+  for name, entry in fetched {
+    invariant every other: Text {
+      if fetched.get(other) is some(kept) and not _rest.has(other) {
+        @has_put(kept, old self)
+      } else {
+        @book.get(other) == (old self).book.get(other)
+      }
+    }
+
+    if @book.get(name) is some(held) and held.record != entry.record {
+      @report.revised.push(Revision { previous: held.record, current: entry.record })
+    }
+
+    @book.put(entry)
+  }
+}
+
+fn Filled.withdraw(edit self, ids: [Text]) {
+  claim @has_withdrawn(ids, old self)
+
+  for at, id in ids {
+    invariant @has_withdrawn(ids[..at], old self)
+
+    if @book.remove(id) is some(held) { @report.withdrawn.push(held.record) }
+  }
 }
 
 spec fn is_accounted_for(id: Text, filled: Filled, book: Book, fresh_since: Date?) -> Bool {
   is_kept = needs_no_fetch(id, book, fresh_since) and filled.book.get(id) == book.get(id)
   is_new = filled.book.get(id) is some(held) and was_fetched(held.record)
-  is_kept or is_new or is_listed(id, filled.report)
+  is_kept or is_new or is_listed(id, filled.report.problems)
 }
 
-spec fn is_listed(id: Text, report: Report) -> Bool {
-  any problem in report.problems { problem.id.upper_ascii() == id }
+spec fn are_the_ids_to_fetch(
+  wanted: [TypedId],
+  ids: [Text],
+  book: Book,
+  fresh_since: Date?,
+) -> Bool {
+  omits_none = every typed in ids {
+    needs_no_fetch(typed.upper_ascii(), book, fresh_since) or is_among(typed.upper_ascii(), wanted)
+  }
+
+  invents_none = every id in wanted {
+    ids.has(id.typed) and not needs_no_fetch(id.capitals, book, fresh_since)
+  }
+
+  omits_none and invents_none
 }
 
 spec fn needs_no_fetch(id: Text, book: Book, fresh_since: Date?) -> Bool {
@@ -184,54 +193,29 @@ spec fn is_lost(id: Text, later: Book, earlier: Book) -> Bool {
   earlier.get(id) is not none and later.get(id) is none
 }
 
-spec fn is_true(problem: Problem) -> Bool {
-  name = problem.id.upper_ascii()
-  match problem.cause {
-    :failed(:invalid_id) => not record.is_name(name)
-    :failed(reason) => any fetch(id) failed error { id == name and error.reason == reason }
-    :not_tried => was_told_to_stop() or has_met_an_outage()
-  }
-}
-
-spec fn was_unknown(id: Text) -> Bool {
-  any fetch(name) failed error { name == id and error.reason is :unknown }
-}
-
-spec fn was_told_to_stop() -> Bool {
-  any fetch(_) failed error { error.reason is :busy(_) | :no_turn(_) }
-}
-
-// Any other failure is about its own benchmark, and is no reason to leave another untried.
-spec fn has_met_an_outage() -> Bool {
-  any fetch(_) failed error {
-    error.reason is :no_answer(_) or (error.reason is :status(status) and status >= 501)
-  }
-}
-
-fn is_fresh(held: Entry, fresh_since: Date?) -> Bool {
-  if fresh_since is some(day) { held.fetched_on >= day } else { true }
-}
-
-fn Filled.note_problem(edit self, id: Str, take cause: Cause) {
-  @report.problems.push(Problem { id, cause })
-}
-
-fn Filled.keep(edit self, entry: Entry) {
-  if @book.get(entry.record.id) is some(held) and held.record != entry.record {
-    @report.revised.push(Revision { previous: held.record, current: entry.record })
+// The book has these entries, the report has any record that they replaced, and nothing else has
+// changed.
+spec fn Filled.has_kept(self, fetched: Map<Text, Entry>, earlier: Filled) -> Bool {
+  omits_none = every name: Text {
+    if fetched.get(name) is some(entry) {
+      @has_put(entry, earlier)
+    } else {
+      @book.get(name) == earlier.book.get(name)
+    }
   }
 
-  @book.put(entry)
+  omits_none
+    and @report.problems == earlier.report.problems
+    and @report.withdrawn == earlier.report.withdrawn
 }
 
-fn Filled.withdraw(edit self, ids: [Text]) {
-  claim @has_withdrawn(ids, old self)
-
-  for at, id in ids {
-    invariant @has_withdrawn(ids[..at], old self)
-
-    if @book.remove(id) is some(held) { @report.withdrawn.push(held.record) }
-  }
+spec fn Filled.has_put(self, entry: Entry, earlier: Filled) -> Bool {
+  @book.get(entry.record.id) == entry
+    and if earlier.book.get(entry.record.id) is some(lost) and lost.record != entry.record {
+      @report.revised.has(Revision { previous: lost.record, current: entry.record })
+    } else {
+      true
+    }
 }
 
 // These ids' records have moved from the book to the report, and nothing else has changed.
@@ -253,19 +237,4 @@ spec fn Filled.has_withdrawn(self, ids: [Text], earlier: Filled) -> Bool {
     and invents_none
     and @report.problems == earlier.report.problems
     and @report.revised == earlier.report.revised
-}
-
-// How many of the latest fetches, in a row, found the register down.
-type Outages = Int where 0 <= it < max_outages
-type Progress = going(Outages) | stopped
-
-fn after_failure(outages: Outages, reason: Reason) -> Progress {
-  if reason is :busy(_) | :no_turn(_) { return :stopped }
-  if not is_outage(reason) { return :going(0) }
-  if outages + 1 < max_outages { :going(outages + 1) } else { :stopped }
-}
-
-// A 500 is about its one benchmark.
-fn is_outage(reason: Reason) -> Bool {
-  reason is :no_answer(_) or (reason is :status(status) and status > 500)
 }
