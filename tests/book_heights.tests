@@ -3,19 +3,16 @@
 
 import benchmarks { Book, MixedRealizations, Name, NotInBook, Record }
 import time { Date }
+import ./helpers { a, b, book_of, c, today }
 
-const a = "A R1 2027-01-01 5000000 2000 -10000 0"
-const b = "B R1 2026-01-01 1000000 300 -500 1000"
-const c = "C R2 2020-01-01 7000000 1000 0 0"
-const january = Date { year: 2027, month: 1, day: 7 }
 const february = Date { year: 2027, month: 2, day: 1 }
 
 fn job() -> Book {
-  Book.parse("control-book 1\n{a} 2027-01-05\n{b} 2027-01-06\n{c} 2027-01-07\nend 3\n")
+  book_of(["{a} 2027-01-05", "{b} 2027-01-06", "{c} 2027-01-07"])
 }
 
 test "each pair gets its own day's height, with its record and fetch day" {
-  heights = job().heights([("A", january), ("B", january), ("A", february)])
+  heights = job().heights([("A", today), ("B", today), ("A", february)])
   expect heights.map(height => (height.carried.height_um, height.carried.sigma_um))
     == [(4_999_940, 2000), (999_815, 478), (4_999_690, 2000)]
   expect heights.map(height => height.record) == [a, b, a].map(line => Record.parse(line))
@@ -25,18 +22,18 @@ test "each pair gets its own day's height, with its record and fetch day" {
 test "records that mix realizations are refused, even on different days" {
   ids_by_realization: Map<Name, Set<Name>> =
     Map.of_pairs([("R1", Set.of(["A"])), ("R2", Set.of(["C"]))])
-  expect job().heights([("A", january), ("C", february)]) fails MixedRealizations {
+  expect job().heights([("A", today), ("C", february)]) fails MixedRealizations {
     ids_by_realization,
   }
 }
 
 test "ids that the book lacks are each named once, in order, before any mix is" {
-  observations = ["Z", "A", "C", "Y", "Z"].map(id => ("{id}", january))
+  observations = ["Z", "A", "C", "Y", "Z"].map(id => ("{id}", today))
   expect job().heights(observations) fails NotInBook { ids: ["Z", "Y"] }
 }
 
 test "an invalid id is one that the book lacks" {
-  expect job().heights([("a!", january), ("A", january), ("", january)]) fails NotInBook {
+  expect job().heights([("a!", today), ("A", today), ("", today)]) fails NotInBook {
     ids: ["a!", ""],
   }
 }

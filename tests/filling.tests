@@ -9,32 +9,30 @@ import sim
 import tasks
 import time { Date }
 import web
+import ./helpers {
+  Delayed, a, b, book_of, c, failed, ids_in, line_of, not_tried, publish, publish_numbered,
+  seconds_since, timed_out, today,
+}
 
-const a = "A R1 2027-01-01 5000000 2000 -10000 0"
-const b = "B R1 2026-01-01 1000000 300 -500 1000"
-const c = "C R2 2020-01-01 7000000 1000 0 0"
-const today = Date { year: 2027, month: 1, day: 7 }
+const d = "D R1 2020-01-01 4000000 1000 0 0"
+const e = "E R1 2020-01-01 3000000 1000 0 0"
+const new_year = Date { year: 2027, month: 1, day: 1 }
 
 with benchmarks, Clock = FakeClock { ms: (today.start_of_day() + 12h).ms() }
 
-fn publish(lines: [Str]) {
-  for line in lines { grants.Site.publish(Record.parse(line)) }
+// A book that fetched these benchmarks before the new year.
+fn stale_book(ids: [Str]) -> Book { book_of(ids.map(id => "{line_of(id)} 2026-12-01")) }
+
+// Answers B with a 503 that asks for a pause, which the stand-in can't be told to do.
+type DownForB {}
+
+DownForB is grants.Site {
+  fn send(self, service: Str, path: Str, request: web.Request) -> grants.Site.send {
+    answer = grants.Site.send(service, path, request)
+    if path != "/benchmarks/B" { return answer }
+    :ok(web.reply(503, headers: [("retry-after", "300")]))
+  }
 }
-
-// Publishes N1, N2 and so on, and returns their ids.
-fn publish_numbered(count: Int) -> List<Text> {
-  ids = List.filled_by(count, n => "N{n + 1}")
-  for id in ids { publish(["{id} R1 2020-01-01 0 0 0 0"]) }
-  ids
-}
-
-fn held(book: Book) -> List<Text> { book.entries().map(entry => "{entry.record.id}") }
-
-fn failed(id: Str, reason: Reason) -> Problem { Problem { id, cause: :failed(reason) } }
-
-fn not_tried(ids: [Text]) -> List<Problem> { ids.map(id => Problem { id, cause: :not_tried }) }
-
-fn timed_out() -> Reason { :no_answer(web.SendResult.timed_out.describe()) }
 
 test "a fill goes on past failures, and the next asks only for what's lacking" {
   publish([a, b, c])
@@ -44,12 +42,12 @@ test "a fill goes on past failures, and the next asks only for what's lacking" {
 
   first = fill(Book.new(), ids)
   expect grants.Site.asked == ["B", "GONE", "A", "C"]
-  expect held(first.book) == ["B", "C"]
+  expect ids_in(first.book) == ["B", "C"]
   expect first.report == Report { problems: hopeless + [failed("A", :status(503))] }
 
   second = fill(first.book, ids)
   expect grants.Site.asked[4..] == ["GONE", "A"]
-  expect held(second.book) == ["A", "B", "C"]
+  expect ids_in(second.book) == ["A", "B", "C"]
   expect second.report == Report { problems: hopeless }
 }
 
@@ -59,9 +57,9 @@ test "fetching stops when the register is busy, and the next fill waits out the 
   ids: List<Text> = ["A", "B", "b!", "C"]
 
   first = fill(Book.new(), ids)
-  expect held(first.book) == ["A"]
+  expect ids_in(first.book) == ["A"]
   expect first.report.problems
-    == [failed("B", :busy(25s)), failed("b!", :invalid_id), Problem { id: "C", cause: :not_tried }]
+    == [failed("B", :busy(25s)), failed("b!", :invalid_id), not_tried("C")]
 
   (second, _) = tasks.all(
     () => fill(first.book, ids),
@@ -72,7 +70,7 @@ test "fetching stops when the register is busy, and the next fill waits out the 
       expect grants.Site.asked == ["A", "B", "B", "C"]
     },
   )
-  expect held(second.book) == ["A", "B", "C"]
+  expect ids_in(second.book) == ["A", "B", "C"]
 }
 
 test "fetching stops after three outages in a row" {
@@ -102,7 +100,8 @@ test "fetching stops after three outages in a row" {
     failed("N5", timed_out()),
     failed("N6", :status(503)),
   ]
-  expect filled.report.problems[6..] == not_tried(if holds_n8 { ["N7", "N9"] } else { ids[6..] })
+  expect filled.report.problems[6..]
+    == ids[6..].filter(id => id != "N8" or not holds_n8).map(id => not_tried(id))
 }
 
 test "a fetch that isn't an outage starts the count again" {
@@ -127,14 +126,13 @@ test "an id that isn't fetched doesn't break a run of outages" {
 }
 
 test "benchmarks that always get a 500 don't keep a fill from the rest" {
-  ids = List.filled_by(40, n => "B{n + 1}")
+  ids = publish_numbered(40)
   broken = ids[2..5]
-  for id in ids { publish([line_of(id)]) }
   for id in broken + broken { grants.Site.fail_next(id, :status(500)) }
 
   first = fill(Book.new(), ids)
   expect grants.Site.asked == ids
-  expect held(first.book) == (ids[..2] + ids[5..]).sorted()
+  expect ids_in(first.book) == (ids[..2] + ids[5..]).sorted()
   expect first.report == Report { problems: broken.map(id => failed(id, :status(500))) }
 
   second = fill(first.book, ids)
@@ -143,7 +141,7 @@ test "benchmarks that always get a 500 don't keep a fill from the rest" {
 }
 
 test "a 500 breaks a run of outages, and a status above it counts" {
-  ids = List.filled_by(7, n => "B{n + 1}")
+  ids = publish_numbered(7)
   failures: List<FakeFailure> = [
     :status(503),
     :status(503),
@@ -157,26 +155,26 @@ test "a 500 breaks a run of outages, and a status above it counts" {
   filled = fill(Book.new(), ids)
   expect grants.Site.asked == ids[..6]
   expect filled.report.problems == [
-    failed("B1", :status(503)),
-    failed("B2", :status(503)),
-    failed("B3", :status(500)),
-    failed("B4", :status(501)),
-    failed("B5", timed_out()),
-    failed("B6", :status(504)),
-    Problem { id: "B7", cause: :not_tried },
+    failed("N1", :status(503)),
+    failed("N2", :status(503)),
+    failed("N3", :status(500)),
+    failed("N4", :status(501)),
+    failed("N5", timed_out()),
+    failed("N6", :status(504)),
+    not_tried("N7"),
   ]
 }
 
 test "a fill keeps what it fetched before its deadline" {
   ids = publish_numbered(200)
   first = tasks.limit_waits(100s, () => fill(Book.new(), ids))
-  expect held(first.book) == ids[..120].sorted()
+  expect ids_in(first.book) == ids[..120].sorted()
   expect first.report.problems[0] == failed("N121", :no_turn(:timed_out))
-  expect first.report.problems[1..] == not_tried(ids[121..])
+  expect first.report.problems[1..] == ids[121..].map(id => not_tried(id))
 
   second = fill(first.book, ids)
   expect grants.Site.asked == ids
-  expect held(second.book) == ids.sorted()
+  expect ids_in(second.book) == ids.sorted()
   expect second.report == Report {}
   expect grants.Site.over_rate == 0
 }
@@ -185,8 +183,8 @@ test "a fill that's canceled returns what it has, and the next asks for the rest
   ids = publish_numbered(63)
   start = Clock.monotonic()
   first = tasks.cancel_when(() => fill(Book.new(), ids), () => { _ = tasks.sleep(10s) })
-  expect (Clock.monotonic() - start).seconds() == 10
-  expect held(first.book) == ids[..60].sorted()
+  expect seconds_since(start) == 10
+  expect ids_in(first.book) == ids[..60].sorted()
   expect first.report.problems.map(problem => "{problem}") == [
     "can't fetch benchmark N61: it was canceled before its turn came",
     "benchmark N62 wasn't tried, since fetching had stopped",
@@ -195,9 +193,9 @@ test "a fill that's canceled returns what it has, and the next asks for the rest
   expect grants.Site.asked == ids[..60]
 
   second = fill(first.book, ids)
-  expect (Clock.monotonic() - start).seconds() == 70
+  expect seconds_since(start) == 70
   expect grants.Site.asked == ids
-  expect held(second.book) == ids.sorted()
+  expect ids_in(second.book) == ids.sorted()
 }
 
 test "a filled book is written in order of id, with its fetch days" {
@@ -205,14 +203,6 @@ test "a filled book is written in order of id, with its fetch days" {
   book = fill(Book.new(), ["B", "A"]).book
   expect book.text() == "control-book 1\n{a} 2027-01-07\n{b} 2027-01-07\nend 2\n"
   expect Book.parse(book.text()) == book
-}
-
-const d = "D R1 2020-01-01 4000000 1000 0 0"
-const e = "E R1 2020-01-01 3000000 1000 0 0"
-const new_year = Date { year: 2027, month: 1, day: 1 }
-
-fn book_of(lines: [Str]) -> Book {
-  Book.parse("control-book 1\n{lines.join("\n")}\nend {lines.size}\n")
 }
 
 test "a refresh replaces, removes or leaves each stale record, and reports what changed" {
@@ -241,13 +231,6 @@ test "a refresh replaces, removes or leaves each stale record, and reports what 
     revised: [Revision { previous: Record.parse(a), current: Record.parse(new_a) }],
     withdrawn: [Record.parse(c)],
   }
-}
-
-fn line_of(id: Str) -> Text { "{id} RVD2011 2027-01-01 5000000 2000 -10000 0" }
-
-fn stale_book(ids: [Str]) -> Book {
-  lines = ids.map(id => "{line_of(id)} 2026-12-01")
-  book_of(lines.map(line => line[..]))
 }
 
 test "a fill that fetches no record, and would remove several, removes none" {
@@ -287,17 +270,6 @@ test "a 404 is believed if its record is the only one that would go" {
   }
 }
 
-// Answers B with a 503 that asks for a pause, which the stand-in can't be told to do.
-type DownForB {}
-
-DownForB is grants.Site {
-  fn send(self, service: Str, path: Str, request: web.Request) -> grants.Site.send {
-    answer = grants.Site.send(service, path, request)
-    if path != "/benchmarks/B" { return answer }
-    :ok(web.reply(503, headers: [("retry-after", "300")]))
-  }
-}
-
 test "a lone 404 is believed even if a pause then stops the fill" {
   publish([line_of("B"), line_of("C")])
   start = Clock.monotonic()
@@ -308,12 +280,12 @@ test "a lone 404 is believed even if a pause then stops the fill" {
   expect grants.Site.asked == ["A", "B"]
   expect filled.book == stale_book(["B", "C"])
   expect filled.report == Report {
-    problems: [failed("A", :unknown), failed("B", :busy(5m))] + not_tried(["C"]),
+    problems: [failed("A", :unknown), failed("B", :busy(5m)), not_tried("C")],
     withdrawn: [Record.parse(line_of("A"))],
   }
 
   expect fetch_records(["C"])[0].line() == line_of("C")
-  expect (Clock.monotonic() - start).seconds() == 300
+  expect seconds_since(start) == 300
 }
 
 test "no failure but a 404 touches a held record" {
@@ -334,7 +306,7 @@ test "a record that's stale but wasn't asked for, or wasn't tried, stays" {
   book = book_of(["{a} 2026-12-01", "{b} 2026-12-01", "{c} 2026-12-01"])
   filled = fill(book, ["A", "B"], new_year)
   expect filled.book == book
-  expect filled.report.problems[1..] == not_tried(["B"])
+  expect filled.report.problems[1..] == [not_tried("B")]
 }
 
 test "a fresh-since day in the future has each benchmark fetched once" {
@@ -344,20 +316,10 @@ test "a fresh-since day in the future has each benchmark fetched once" {
   expect filled.book == book_of(["{a} 2027-01-07"])
 }
 
-// Each answer takes two seconds.
-type Slow {}
-
-Slow is grants.Site {
-  fn send(self, service: Str, path: Str, request: web.Request) -> grants.Site.send {
-    _ = tasks.sleep(2s)
-    grants.Site.send(service, path, request)
-  }
-}
-
 test "a fetch day is the day on which the answer came" {
   publish([a, b])
   _ = tasks.sleep(12h - 3s)
-  with grants.Site = Slow {} {
+  with grants.Site = Delayed { by: :fixed(2s) } {
     book = fill(Book.new(), ["A", "B"]).book
     expect book.entries().map(entry => "{entry.fetched_on}") == ["2027-01-07", "2027-01-08"]
   }
@@ -365,9 +327,9 @@ test "a fetch day is the day on which the answer came" {
 
 test "a deadline that comes during a fetch loses nothing that came before it" {
   publish([a, b, c])
-  with grants.Site = Slow {} {
+  with grants.Site = Delayed { by: :fixed(2s) } {
     filled = tasks.limit_waits(3s, () => fill(Book.new(), ["A", "B", "C", "D"]))
-    expect held(filled.book) == ["A"]
+    expect ids_in(filled.book) == ["A"]
     expect filled.report.problems.map(problem => problem.id) == ["B", "C", "D"]
     expect filled.report.problems[0].cause is :failed(:no_answer(_))
     expect filled.report.problems[1] == failed("C", :no_turn(:timed_out))
@@ -382,7 +344,7 @@ test "fills share the rate with each other and with other requests" {
       expect heights_at(ids, today).size == 50
     } else {
       filled = fill(Book.new(), ids)
-      expect held(filled.book) == ids.sorted() and filled.report == Report {}
+      expect ids_in(filled.book) == ids.sorted() and filled.report == Report {}
     }
   }))
 
@@ -397,7 +359,7 @@ test "a pause that a fill is asked for holds up other requests" {
 
   start = Clock.monotonic()
   expect heights_at(["B"], today) succeeds
-  expect (Clock.monotonic() - start).seconds() == 300
+  expect seconds_since(start) == 300
 }
 
 test "whatever fails, each id is held or listed, and none is fetched twice" {
@@ -405,7 +367,7 @@ test "whatever fails, each id is held or listed, and none is fetched twice" {
   simulate(() => {
     filled = fill(Book.new(), ["B", "A", "B", "C", "A"])
     listed = filled.report.problems.map(problem => problem.id)
-    expect (held(filled.book) + listed).sorted() == ["A", "B", "C"]
+    expect (ids_in(filled.book) + listed).sorted() == ["A", "B", "C"]
     expect listed.is_empty() or Sim.has_faults()
   })
 
@@ -413,4 +375,4 @@ test "whatever fails, each id is held or listed, and none is fetched twice" {
 }
 
 expect "{failed("A", :unknown)}" == "can't fetch benchmark A: the register has no such benchmark"
-expect "{not_tried(["A"])[0]}" == "benchmark A wasn't tried, since fetching had stopped"
+expect "{not_tried("A")}" == "benchmark A wasn't tried, since fetching had stopped"

@@ -4,9 +4,7 @@ import benchmarks { Book, Entry, FakeFailure, Problem, Reason, Record, Report, R
 import clock { FakeClock }
 import grants
 import time { Date }
-import web
-
-const today = Date { year: 2027, month: 1, day: 7 }
+import ./helpers { book_of, timed_out, today }
 
 with benchmarks, Clock = FakeClock { ms: today.start_of_day().ms() }
 
@@ -33,7 +31,7 @@ fn failure_of(answer: Answer) -> (FakeFailure, Reason)? {
     :gone => (:status(404), :unknown)
     :broken => (:status(500), :status(500))
     :down => (:status(502), :status(502))
-    :silent => (:timed_out, :no_answer(web.SendResult.timed_out.describe()))
+    :silent => (:timed_out, timed_out())
     :forbidden => (:status(403), :status(403))
     :garbled => (:cut_short, :not_a_line)
     :busy => (:busy(5s), :busy(5s))
@@ -96,12 +94,10 @@ fn set_up(world: [Benchmark]) -> Book {
     id = names[n]
     grants.Site.publish(record_of(id, if benchmark.answer is :revised { 2 } else { 1 }))
     if failure_of(benchmark.answer) is some((failure, _)) { grants.Site.fail_next(id, failure) }
-    if benchmark.fetched_on is some(day) {
-      lines.push("{record_of(id, 1).line()} {january(day)}\n")
-    }
+    if benchmark.fetched_on is some(day) { lines.push("{record_of(id, 1).line()} {january(day)}") }
   }
 
-  Book.parse("control-book 1\n{lines.join("")}end {lines.size}\n")
+  book_of(lines)
 }
 
 fn expect_as_model(world: [Benchmark], mentions: [Mention], fresh_since: Day?) {

@@ -7,20 +7,12 @@ import benchmarks {
 import clock { FakeClock }
 import grants
 import time { Date }
-
-const hv1041 = "HV1041 R1 2027-01-01 5000000 2000 -10000 0"
-const old_88 = "OLD-88 R2 2020-01-01 7000000 1000 0 0"
-const pl_7 = "PL-7 R1 2026-01-01 1000000 300 -500 1000"
-const today = Date { year: 2027, month: 1, day: 7 }
+import ./helpers { failed, hv1041, line_of, not_tried, old_88, pl_7, publish, today }
 
 with benchmarks, Clock = FakeClock { ms: (today.start_of_day() + 12h).ms() }
 
-fn publish_job() {
-  for line in [hv1041, old_88, pl_7] { grants.Site.publish(Record.parse(line)) }
-}
-
 test "the register is asked in capitals, and heights and records keep its spelling" {
-  publish_job()
+  publish([hv1041, old_88, pl_7])
   heights = heights_at(["hv1041", "Pl-7"], today)
   expect heights.map(height => "{height.id} {height.height_um} {height.sigma_um}")
     == ["HV1041 4999940 2000", "PL-7 999815 478"]
@@ -29,14 +21,14 @@ test "the register is asked in capitals, and heights and records keep its spelli
 }
 
 test "a benchmark that's typed in several ways is fetched once, and gets the same height" {
-  publish_job()
+  publish([hv1041, old_88, pl_7])
   heights = heights_at(["pl-7", "hv1041", "PL-7", "Pl-7"], today)
   expect grants.Site.asked == ["PL-7", "HV1041"]
   expect heights == heights_at(["PL-7", "HV1041", "PL-7", "PL-7"], today)
 }
 
 test "a failed fetch names the id as it was typed" {
-  publish_job()
+  publish([hv1041, old_88, pl_7])
   expect heights_at(["hv1041", "gone-1", "pl-7"], today) fails FetchError {
     id: "gone-1",
     reason: :unknown,
@@ -46,7 +38,7 @@ test "a failed fetch names the id as it was typed" {
 }
 
 test "a failed fetch names the first of an id's spellings" {
-  publish_job()
+  publish([hv1041, old_88, pl_7])
   expect fetch_records(["pl-7", "PL-7", "Gone-1", "GONE-1"]) fails FetchError {
     id: "Gone-1",
     reason: :unknown,
@@ -54,23 +46,14 @@ test "a failed fetch names the first of an id's spellings" {
 }
 
 test "a refusal for mixed realizations keeps the register's spelling" {
-  publish_job()
+  publish([hv1041, old_88, pl_7])
   ids_by_realization: Map<Name, Set<Name>> =
     Map.of_pairs([("R1", Set.of(["HV1041"])), ("R2", Set.of(["OLD-88"]))])
   expect heights_at(["hv1041", "old-88"], today) fails MixedRealizations { ids_by_realization }
 }
 
-fn publish_mixed() -> List<Record> {
-  records = ["A RVD2011", "B RVD2011", "OLD-88 RVD1988"].map(start => {
-    Record.parse("{start} 2027-01-01 5000000 2000 -10000 0")
-  })
-
-  for published in records { grants.Site.publish(published) }
-  records
-}
-
 test "a failed fetch ends a request whose earlier records already mix realizations" {
-  _ = publish_mixed()
+  publish([line_of("A"), line_of("B"), line_of("OLD-88", "RVD1988")])
   expect heights_at(["A", "OLD-88", "gone", "B"], today) fails FetchError {
     id: "gone",
     reason: :unknown,
@@ -80,10 +63,11 @@ test "a failed fetch ends a request whose earlier records already mix realizatio
 }
 
 test "records that mix realizations are fetched, and only carrying them together is refused" {
-  published = publish_mixed()
+  lines: List<Text> = [line_of("A"), line_of("OLD-88", "RVD1988")]
+  publish(lines)
   records = fetch_records(["A", "old-88", "a"])
   expect grants.Site.asked == ["A", "OLD-88"]
-  expect records == [published[0], published[2], published[0]]
+  expect records.map(published => published.line()) == [lines[0], lines[1], lines[0]]
 
   message = {
     _ = carry_all(records, today)
@@ -137,19 +121,17 @@ test "the register's records still need capitals" {
 }
 
 test "the stand-in is still set up in capitals" {
-  publish_job()
+  publish([hv1041, old_88, pl_7])
   grants.Site.fail_next("hv1041", :status(500))
   expect heights_at(["hv1041"], today) succeeds
 }
-
-fn failed(id: Str, reason: Reason) -> Problem { Problem { id, cause: :failed(reason) } }
 
 fn job_text(fetched_on: Str) -> Text {
   "control-book 1\n{hv1041} {fetched_on}\n{pl_7} {fetched_on}\nend 2\n"
 }
 
 test "a book is filled in capitals, and its problems are named as they were typed" {
-  publish_job()
+  publish([hv1041, old_88, pl_7])
   first = fill(Book.new(), ["pl-7", "Gone-1", "b!", "hv1041"])
   expect grants.Site.asked == ["PL-7", "GONE-1", "HV1041"]
   expect first.report
@@ -163,7 +145,7 @@ test "a book is filled in capitals, and its problems are named as they were type
 
 test "a refresh reports its records in capitals, and its problems as they were typed" {
   revised = hv1041.replace("5000000", "4999000")
-  grants.Site.publish(Record.parse(revised))
+  publish([revised])
   grants.Site.fail_next("OLD-88", :busy(25s))
   book = Book.parse(job_text("2026-12-01"))
 
@@ -171,18 +153,14 @@ test "a refresh reports its records in capitals, and its problems as they were t
   expect grants.Site.asked == ["HV1041", "PL-7", "OLD-88"]
   expect filled.book.text() == "control-book 1\n{revised} 2027-01-07\nend 1\n"
   expect filled.report == Report {
-    problems: [
-      failed("pl-7", :unknown),
-      failed("old-88", :busy(25s)),
-      Problem { id: "n1", cause: :not_tried },
-    ],
+    problems: [failed("pl-7", :unknown), failed("old-88", :busy(25s)), not_tried("n1")],
     revised: [Revision { previous: Record.parse(hv1041), current: Record.parse(revised) }],
     withdrawn: [Record.parse(pl_7)],
   }
 }
 
 test "a fill handles an id that's typed in several ways once, and names its first spelling" {
-  publish_job()
+  publish([hv1041, old_88, pl_7])
   grants.Site.fail_next("PL-7", :status(500))
   ids: List<Text> = ["Pl-7", "hv1041", "b!", "PL-7", "HV1041", "B!", "pl-7"]
 
@@ -218,7 +196,7 @@ test "each id that a book lacks is named once, as it was first typed" {
 }
 
 test "a book's refusal for mixed realizations keeps the register's spelling" {
-  publish_job()
+  publish([hv1041, old_88, pl_7])
   book = fill(Book.new(), ["hv1041", "old-88"]).book
   ids_by_realization: Map<Name, Set<Name>> =
     Map.of_pairs([("R1", Set.of(["HV1041"])), ("R2", Set.of(["OLD-88"]))])

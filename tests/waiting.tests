@@ -5,6 +5,7 @@ import grants
 import sim
 import tasks
 import web
+import ./helpers { Delayed, line_of, publish, seconds_since }
 
 with benchmarks
 
@@ -14,17 +15,8 @@ data Caller { starts_at: Duration, time_limit: Duration = forever, held_for: Dur
 type Outcome = served | no_turn | no_answer
 data Ending { outcome: Outcome, at: Duration }
 
-type Holding { time: Duration }
-
-Holding is grants.Site {
-  fn send(self, service: Str, path: Str, request: web.Request) -> grants.Site.send {
-    if @time > 0s { _ = tasks.sleep(@time) }
-    grants.Site.send(service, path, request)
-  }
-}
-
 fn ask(caller: Caller) -> Outcome {
-  with grants.Site = Holding { time: caller.held_for } {
+  with grants.Site = Delayed { by: :fixed(caller.held_for) } {
     _ = tasks.limit_waits(caller.time_limit, () => fetch_records(["A"])) catch e {
       expect e.reason is :no_turn(:timed_out) | :no_answer(_)
       return if e.reason is :no_turn(_) { :no_turn } else { :no_answer }
@@ -37,7 +29,7 @@ fn ask(caller: Caller) -> Outcome {
 // Returns how and when each request ended. The stand-in must refuse none for its rate.
 fn run(callers: [Caller]) -> List<Ending> {
   sim.set_max_delay(0ms)
-  grants.Site.publish(Record.parse("A RVD2011 2027-01-01 5000000 2000 -10000 0"))
+  publish([line_of("A")])
   start = Clock.monotonic()
   endings = tasks.map(callers, caller => {
     _ = tasks.sleep(caller.starts_at)
@@ -87,28 +79,26 @@ test "a request is refused at once if no turn could come in time, even from the 
   expect endings[ahead] == Ending { outcome: :no_turn, at: 2s }
 }
 
-fn line_of(id: Str) -> Text { "{id} RVD2011 2027-01-01 5000000 2000 -10000 0" }
-
 test "a long request joins the back of the line for each fetch, so a short one gets in" {
   ids = List.filled_by(160, n => "N{n + 1}")
-  for id in ids + ["A"] { grants.Site.publish(Record.parse(line_of(id))) }
+  publish((ids + ["A"]).map(id => line_of(id)))
   start = Clock.monotonic()
   _ = tasks.all(
     () => {
       expect fetch_records(ids).map(published => published.line()) == ids.map(id => line_of(id))
-      expect (Clock.monotonic() - start).seconds() == 140
+      expect seconds_since(start) == 140
     },
     () => {
       _ = tasks.sleep(2s)
       expect fetch_records(["A"])[0].line() == line_of("A")
-      expect (Clock.monotonic() - start).seconds() == 70
+      expect seconds_since(start) == 70
     },
   )
   expect grants.Site.asked == ids[..61] + ["A"] + ids[61..]
 }
 
 test "a request whose turn might still come in time keeps its place until its deadline" {
-  for id in ["A", "B", "C"] { grants.Site.publish(Record.parse(line_of(id))) }
+  publish(["A", "B", "C"].map(id => line_of(id)))
   start = Clock.monotonic()
   _ = tasks.all(
     () => tasks.each_index(120, _ => { _ = fetch_records(["A"]) }),
@@ -119,12 +109,12 @@ test "a request whose turn might still come in time keeps its place until its de
         reason: :no_turn(:timed_out),
       }
 
-      expect (Clock.monotonic() - start).seconds() == 102
+      expect seconds_since(start) == 102
     },
     () => {
       _ = tasks.sleep(3s)
       expect fetch_records(["C"])[0].line() == line_of("C")
-      expect (Clock.monotonic() - start).seconds() == 140
+      expect seconds_since(start) == 140
     },
   )
   expect grants.Site.asked == List<Text>.filled(120, "A") + ["C"]
