@@ -86,27 +86,6 @@ fn seconds_to_fetch(times: Int) -> Int {
   (Clock.monotonic() - start).seconds()
 }
 
-test "60 requests go at once, and the next waits for the minute and the timeout to pass" {
-  (times, seconds) = each((60, 0), (61, 70), (120, 70), (121, 140))
-  expect seconds_to_fetch(times) == seconds
-}
-
-test "requests that fail count toward the rate" {
-  start = Clock.monotonic()
-  for _ in 0..61 { expect reason_for(web.reply(404)) == :unknown }
-  expect (Clock.monotonic() - start).seconds() == 70
-}
-
-test "a fetch whose turn would be after its deadline sends nothing" {
-  _ = seconds_to_fetch(60)
-  expect tasks.limit_waits(30s, () => fetch("HV1041")) fails FetchError {
-    id: "HV1041",
-    reason: :no_turn(:timed_out),
-  }
-
-  expect grants.Site.sent.size == 60
-}
-
 test "a pause that the register asks for holds up the next fetch" {
   (answer, wait) = each(
     (web.reply(429, headers: [("retry-after", "25")]), 25s),

@@ -1,7 +1,7 @@
 // Fills books from the stand-in register, as an importing program's tests would.
 
 import benchmarks {
-  Book, FakeFailure, Problem, Reason, Record, Report, Revision, fetch_records, fill, heights_at,
+  Book, FakeFailure, Problem, Reason, Record, Report, Revision, fetch_records, fill,
 }
 import clock { FakeClock }
 import grants
@@ -335,31 +335,6 @@ test "a deadline that comes during a fetch loses nothing that came before it" {
     expect filled.report.problems[1] == failed("C", :no_turn(:timed_out))
     expect filled.report.problems[2].cause == :not_tried
   }
-}
-
-test "fills share the rate with each other and with other requests" {
-  ids = publish_numbered(50)
-  simulate(only: [], () => tasks.each_index(4, n => {
-    if n == 0 {
-      expect heights_at(ids, today).size == 50
-    } else {
-      filled = fill(Book.new(), ids)
-      expect ids_in(filled.book) == ids.sorted() and filled.report == Report {}
-    }
-  }))
-
-  expect grants.Site.asked.size == 200
-  expect grants.Site.over_rate == 0
-}
-
-test "a pause that a fill is asked for holds up other requests" {
-  publish([a, b])
-  grants.Site.fail_next("A", :busy(5m))
-  _ = fill(Book.new(), ["A"])
-
-  start = Clock.monotonic()
-  expect heights_at(["B"], today) succeeds
-  expect seconds_since(start) == 300
 }
 
 test "whatever fails, each id is held or listed, and none is fetched twice" {

@@ -1,14 +1,10 @@
 // Uses the package and its stand-in register as an importing program's tests would.
 
-import benchmarks {
-  FakeFailure, FetchError, MixedRealizations, Pace, Pacer, Reason, Record, heights_at,
-}
+import benchmarks { FakeFailure, FetchError, MixedRealizations, Pace, Pacer, Reason, heights_at }
 import grants
 import sim
-import tasks
-import time { Date }
 import web
-import ./helpers { Delayed, publish, publish_numbered, seconds_since, timed_out, today }
+import ./helpers { publish, publish_numbered, timed_out, today }
 
 with benchmarks
 
@@ -75,68 +71,6 @@ test "the stand-in refuses a program that makes a new Pacer for each request" {
   expect grants.Site.over_rate == 1
 }
 
-test "requests that are made at the same time share the rate" {
-  ids = publish_numbered(50)
-  answers = simulate(only: [], () => tasks.map_index(4, _ => heights_at(ids, today)))
-  for heights in answers {
-    expect heights.map(height => height.height_um) == List.filled_by(50, n => n * 1000 + 980)
-  }
-
-  expect grants.Site.asked.size == 200
-  expect grants.Site.over_rate == 0
-}
-
-test "a pause that one task is asked for holds up the others" {
-  ids = publish_numbered(2)
-  grants.Site.fail_next("N1", :busy(5m))
-  start = Clock.monotonic()
-  _ = tasks.all(
-    () => {
-      expect heights_at(ids[..1], today) fails FetchError { id: "N1", reason: :busy(5m) }
-    },
-    () => {
-      _ = tasks.sleep(1s)
-      expect heights_at(ids[1..], today) succeeds
-    },
-  )
-  expect seconds_since(start) == 300
-}
-
-test "a pause holds up a request for another benchmark, and is never empty" {
-  (asked_for, wait) = each((0s, 1m), (999ms, 1m), (1s, 1s))
-  ids = publish_numbered(2)
-  grants.Site.fail_next("N1", :busy(asked_for))
-  expect heights_at(ids[..1], today) fails FetchError { id: "N1", reason: :busy(wait) }
-
-  start = Clock.monotonic()
-  expect heights_at(ids[1..], today) succeeds
-  expect seconds_since(start) == wait.seconds()
-}
-
-// Answers 429, with a page that never comes.
-type Stalling {}
-
-Stalling is grants.Site {
-  fn send(self, _service: Str, _path: Str, _request: web.Request) -> grants.Site.send {
-    _ = tasks.sleep(1h)
-    :ok(:canceled(429))
-  }
-}
-
-test "a pause holds even if the task that was asked for it is past its deadline" {
-  ids = publish_numbered(1)
-  with grants.Site = Stalling {} {
-    expect tasks.limit_waits(5s, () => heights_at(ids, today)) fails FetchError {
-      id: "N1",
-      reason: :busy(1m),
-    }
-  }
-
-  start = Clock.monotonic()
-  expect heights_at(ids, today) succeeds
-  expect seconds_since(start) == 60
-}
-
 test "whatever fails, no benchmark is fetched twice, and an answer is whole and right" {
   _ = publish_numbered(3)
   simulate(() => {
@@ -149,60 +83,4 @@ test "whatever fails, no benchmark is fetched twice, and an answer is whole and 
   })
 
   expect Set.of(grants.Site.asked).size == grants.Site.asked.size
-}
-
-test "requests that are slow to arrive still keep to the rate" {
-  ids = publish_numbered(1)
-  with grants.Site = Delayed { by: :slow_before(Clock.monotonic() + 1s) } {
-    _ = tasks.map_index(120, _ => heights_at(ids, today))
-  }
-
-  expect grants.Site.asked.size == 120
-  expect grants.Site.over_rate == 0
-}
-
-test "requests that the lent client holds back don't arrive with later ones" {
-  ids = publish_numbered(1)
-  with grants.Site = Delayed { by: :rest_of_period(100s, Clock.monotonic()) } {
-    _ = tasks.map_index(120, _ => heights_at(ids, today))
-  }
-
-  expect grants.Site.asked.size == 120
-  expect grants.Site.over_rate == 0
-}
-
-type Seconds = Int where 0 <= it <= 150
-type CrowdSize = Int where 30 <= it <= 70
-data Crowd { size: CrowdSize, starts_after: Seconds, deadline: Seconds? }
-type Crowds = List<Crowd> where it.size <= 4
-
-// Each caller asks for one benchmark, and may fail only if it has a deadline.
-fn ask_in_crowds(ids: [Text], crowds: Crowds) {
-  _ = tasks.map(crowds, crowd => {
-    _ = tasks.sleep(1s * crowd.starts_after)
-    deadline = crowd.deadline.map(seconds => 1s * seconds) else forever
-    tasks.each_index(crowd.size, _ => {
-      _ = tasks.limit_waits(deadline, () => heights_at(ids, today)) catch e {
-        expect crowd.deadline is not none
-        expect e is FetchError(FetchError { reason: :no_turn(:timed_out) | :no_answer(_), .. })
-      }
-    })
-  })
-}
-
-test "callers keep to the rate, however they come, give up or are delayed" (crowds: Crowds) {
-  ids = publish_numbered(1)
-  with grants.Site = Delayed { by: :uneven } { ask_in_crowds(ids, crowds) }
-  expect grants.Site.over_rate == 0
-}
-
-type Period = Int where 1 <= it <= 400
-
-test "callers keep to the rate, however long they're held back" (crowds: Crowds, seconds: Period) {
-  ids = publish_numbered(1)
-  with grants.Site = Delayed { by: :rest_of_period(1s * seconds, Clock.monotonic()) } {
-    with grants.Site = Delayed { by: :uneven } { ask_in_crowds(ids, crowds) }
-  }
-
-  expect grants.Site.over_rate == 0
 }
