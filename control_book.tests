@@ -96,6 +96,13 @@ test "a record's line is its register line, a space and a real day" {
   expect Book.parse(text_of([header, line, line_b, "end 2"])) fails BookError { line: 2, flaw }
 }
 
+test "a saved book needs capitals" {
+  expect Book.parse(sample.replace("B R1", "b R1")) fails BookError {
+    line: 3,
+    flaw: :bad_record(:invalid(:id)),
+  }
+}
+
 test "a byte that isn't text is refused at its line" {
   var bytes = copy sample.bytes
   bytes[20] = 0xff

@@ -10,8 +10,8 @@ import tasks
 import time { Date }
 import web
 import ./helpers {
-  Delayed, a, b, book_of, c, failed, ids_in, line_of, not_tried, publish, publish_numbered,
-  seconds_since, timed_out, today,
+  Delayed, a, b, book_of, c, failed, hv1041, ids_in, line_of, not_tried, old_88, pl_7, publish,
+  publish_numbered, seconds_since, timed_out, today,
 }
 
 const d = "D R1 2020-01-01 4000000 1000 0 0"
@@ -34,6 +34,8 @@ DownForB is grants.Site {
   }
 }
 
+// What a fill asks for, keeps and reports
+
 test "a fill goes on past failures, and the next asks only for what's lacking" {
   publish([a, b, c])
   grants.Site.fail_next("A", :status(503))
@@ -50,6 +52,39 @@ test "a fill goes on past failures, and the next asks only for what's lacking" {
   expect ids_in(second.book) == ["A", "B", "C"]
   expect second.report == Report { problems: hopeless }
 }
+
+test "a filled book is written in order of id, with its fetch days" {
+  publish([a, b])
+  book = fill(Book.new(), ["B", "A"]).book
+  expect book.text() == "control-book 1\n{a} 2027-01-07\n{b} 2027-01-07\nend 2\n"
+  expect Book.parse(book.text()) == book
+}
+
+test "a fetch day is the day on which the answer came" {
+  publish([a, b])
+  _ = tasks.sleep(12h - 3s)
+  with grants.Site = Delayed { by: :fixed(2s) } {
+    book = fill(Book.new(), ["A", "B"]).book
+    expect book.entries().map(entry => "{entry.fetched_on}") == ["2027-01-07", "2027-01-08"]
+  }
+}
+
+test "whatever fails, each id is held or listed, and none is fetched twice" {
+  publish([a, b, c])
+  simulate(() => {
+    filled = fill(Book.new(), ["B", "A", "B", "C", "A"])
+    listed = filled.report.problems.map(problem => problem.id)
+    expect (ids_in(filled.book) + listed).sorted() == ["A", "B", "C"]
+    expect listed.is_empty() or Sim.has_faults()
+  })
+
+  expect Set.of(grants.Site.asked).size == grants.Site.asked.size
+}
+
+expect "{failed("A", :unknown)}" == "can't fetch benchmark A: the register has no such benchmark"
+expect "{not_tried("A")}" == "benchmark A wasn't tried, since fetching had stopped"
+
+// Stopping
 
 test "fetching stops when the register is busy, and the next fill waits out the pause" {
   publish([a, b, c])
@@ -179,6 +214,18 @@ test "a fill keeps what it fetched before its deadline" {
   expect grants.Site.over_rate == 0
 }
 
+test "a deadline that comes during a fetch loses nothing that came before it" {
+  publish([a, b, c])
+  with grants.Site = Delayed { by: :fixed(2s) } {
+    filled = tasks.limit_waits(3s, () => fill(Book.new(), ["A", "B", "C", "D"]))
+    expect ids_in(filled.book) == ["A"]
+    expect filled.report.problems.map(problem => problem.id) == ["B", "C", "D"]
+    expect filled.report.problems[0].cause is :failed(:no_answer(_))
+    expect filled.report.problems[1] == failed("C", :no_turn(:timed_out))
+    expect filled.report.problems[2].cause == :not_tried
+  }
+}
+
 test "a fill that's canceled returns what it has, and the next asks for the rest" {
   ids = publish_numbered(63)
   start = Clock.monotonic()
@@ -198,12 +245,7 @@ test "a fill that's canceled returns what it has, and the next asks for the rest
   expect ids_in(second.book) == ids.sorted()
 }
 
-test "a filled book is written in order of id, with its fetch days" {
-  publish([a, b])
-  book = fill(Book.new(), ["B", "A"]).book
-  expect book.text() == "control-book 1\n{a} 2027-01-07\n{b} 2027-01-07\nend 2\n"
-  expect Book.parse(book.text()) == book
-}
+// Refreshing
 
 test "a refresh replaces, removes or leaves each stale record, and reports what changed" {
   new_a = a.replace("5000000", "4999000")
@@ -232,6 +274,36 @@ test "a refresh replaces, removes or leaves each stale record, and reports what 
     withdrawn: [Record.parse(c)],
   }
 }
+
+test "no failure but a 404 touches a held record" {
+  publish([a])
+  failure: FakeFailure =
+    each(:busy(1s), :status(410), :status(503), :timed_out, :cut_short, :body("{b}\n"))
+  grants.Site.fail_next("A", failure)
+  book = book_of(["{a} 2026-12-31"])
+
+  filled = fill(book, ["A"], new_year)
+  expect filled.book == book
+  expect filled.report.problems.map(problem => problem.id) == ["A"]
+  expect filled.report.revised == [] and filled.report.withdrawn == []
+}
+
+test "a record that's stale but wasn't asked for, or wasn't tried, stays" {
+  grants.Site.fail_next("A", :busy(1s))
+  book = book_of(["{a} 2026-12-01", "{b} 2026-12-01", "{c} 2026-12-01"])
+  filled = fill(book, ["A", "B"], new_year)
+  expect filled.book == book
+  expect filled.report.problems[1..] == [not_tried("B")]
+}
+
+test "a fresh-since day in the future has each benchmark fetched once" {
+  publish([a])
+  filled = fill(book_of(["{a} 2030-01-01"]), ["A", "A"], Date { year: 9999, month: 12, day: 31 })
+  expect grants.Site.asked == ["A"]
+  expect filled.book == book_of(["{a} 2027-01-07"])
+}
+
+// Which 404s are believed
 
 test "a fill that fetches no record, and would remove several, removes none" {
   (failure, reason) = each(
@@ -288,66 +360,44 @@ test "a lone 404 is believed even if a pause then stops the fill" {
   expect seconds_since(start) == 300
 }
 
-test "no failure but a 404 touches a held record" {
-  publish([a])
-  failure: FakeFailure =
-    each(:busy(1s), :status(410), :status(503), :timed_out, :cut_short, :body("{b}\n"))
-  grants.Site.fail_next("A", failure)
-  book = book_of(["{a} 2026-12-31"])
+// Spelling
 
-  filled = fill(book, ["A"], new_year)
-  expect filled.book == book
-  expect filled.report.problems.map(problem => problem.id) == ["A"]
-  expect filled.report.revised == [] and filled.report.withdrawn == []
+test "a book is filled in capitals, and its problems are named as they were typed" {
+  publish([hv1041, old_88, pl_7])
+  first = fill(Book.new(), ["pl-7", "Gone-1", "b!", "hv1041"])
+  expect grants.Site.asked == ["PL-7", "GONE-1", "HV1041"]
+  expect first.report
+    == Report { problems: [failed("Gone-1", :unknown), failed("b!", :invalid_id)] }
+  expect first.book.text() == "control-book 1\n{hv1041} 2027-01-07\n{pl_7} 2027-01-07\nend 2\n"
+
+  second = fill(first.book, ["hv1041", "pl-7"])
+  expect grants.Site.asked.size == 3
+  expect second.book == first.book and second.report == Report {}
 }
 
-test "a record that's stale but wasn't asked for, or wasn't tried, stays" {
-  grants.Site.fail_next("A", :busy(1s))
-  book = book_of(["{a} 2026-12-01", "{b} 2026-12-01", "{c} 2026-12-01"])
-  filled = fill(book, ["A", "B"], new_year)
-  expect filled.book == book
-  expect filled.report.problems[1..] == [not_tried("B")]
-}
+test "a refresh reports its records in capitals, and its problems as they were typed" {
+  revised = hv1041.replace("5000000", "4999000")
+  publish([revised])
+  grants.Site.fail_next("OLD-88", :busy(25s))
+  book = book_of(["{hv1041} 2026-12-01", "{pl_7} 2026-12-01"])
 
-test "a fresh-since day in the future has each benchmark fetched once" {
-  publish([a])
-  filled = fill(book_of(["{a} 2030-01-01"]), ["A", "A"], Date { year: 9999, month: 12, day: 31 })
-  expect grants.Site.asked == ["A"]
-  expect filled.book == book_of(["{a} 2027-01-07"])
-}
-
-test "a fetch day is the day on which the answer came" {
-  publish([a, b])
-  _ = tasks.sleep(12h - 3s)
-  with grants.Site = Delayed { by: :fixed(2s) } {
-    book = fill(Book.new(), ["A", "B"]).book
-    expect book.entries().map(entry => "{entry.fetched_on}") == ["2027-01-07", "2027-01-08"]
+  filled = fill(book, ["hv1041", "pl-7", "old-88", "n1"], new_year)
+  expect grants.Site.asked == ["HV1041", "PL-7", "OLD-88"]
+  expect filled.book.text() == "control-book 1\n{revised} 2027-01-07\nend 1\n"
+  expect filled.report == Report {
+    problems: [failed("pl-7", :unknown), failed("old-88", :busy(25s)), not_tried("n1")],
+    revised: [Revision { previous: Record.parse(hv1041), current: Record.parse(revised) }],
+    withdrawn: [Record.parse(pl_7)],
   }
 }
 
-test "a deadline that comes during a fetch loses nothing that came before it" {
-  publish([a, b, c])
-  with grants.Site = Delayed { by: :fixed(2s) } {
-    filled = tasks.limit_waits(3s, () => fill(Book.new(), ["A", "B", "C", "D"]))
-    expect ids_in(filled.book) == ["A"]
-    expect filled.report.problems.map(problem => problem.id) == ["B", "C", "D"]
-    expect filled.report.problems[0].cause is :failed(:no_answer(_))
-    expect filled.report.problems[1] == failed("C", :no_turn(:timed_out))
-    expect filled.report.problems[2].cause == :not_tried
-  }
+test "a fill handles an id that's typed in several ways once, and names its first spelling" {
+  publish([hv1041, old_88, pl_7])
+  grants.Site.fail_next("PL-7", :status(500))
+  ids: List<Text> = ["Pl-7", "hv1041", "b!", "PL-7", "HV1041", "B!", "pl-7"]
+
+  // No record is fresh enough, so only the fill's own memory stops a second fetch.
+  filled = fill(Book.new(), ids, fresh_since: Date { year: 9999, month: 12, day: 31 })
+  expect grants.Site.asked == ["PL-7", "HV1041"]
+  expect filled.report.problems == [failed("Pl-7", :status(500)), failed("b!", :invalid_id)]
 }
-
-test "whatever fails, each id is held or listed, and none is fetched twice" {
-  publish([a, b, c])
-  simulate(() => {
-    filled = fill(Book.new(), ["B", "A", "B", "C", "A"])
-    listed = filled.report.problems.map(problem => problem.id)
-    expect (ids_in(filled.book) + listed).sorted() == ["A", "B", "C"]
-    expect listed.is_empty() or Sim.has_faults()
-  })
-
-  expect Set.of(grants.Site.asked).size == grants.Site.asked.size
-}
-
-expect "{failed("A", :unknown)}" == "can't fetch benchmark A: the register has no such benchmark"
-expect "{not_tried("A")}" == "benchmark A wasn't tried, since fetching had stopped"

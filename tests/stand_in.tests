@@ -1,10 +1,10 @@
-// Uses the package and its stand-in register as an importing program's tests would.
+// Sets the stand-in register up as an importing program's tests would. stand_in_rate.tests checks
+// its count of requests.
 
 import benchmarks { FakeFailure, FetchError, MixedRealizations, Pace, Pacer, Reason, heights_at }
 import grants
-import sim
 import web
-import ./helpers { publish, publish_numbered, timed_out, today }
+import ./helpers { hv1041, old_88, pl_7, publish, publish_numbered, timed_out, today }
 
 with benchmarks
 
@@ -16,24 +16,6 @@ test "the stand-in serves the records and realizations that a test chooses" {
   publish(["N2 R2 2020-01-01 0 0 0 0"])
   expect heights_at(ids, today) fails MixedRealizations { .. }
   expect grants.Site.asked == ["N1", "N2", "N3", "N1", "N2"]
-}
-
-test "a long request that names each benchmark twice fetches each once, in order" {
-  ids = publish_numbered(500)
-  heights = heights_at(ids + ids.reversed(), today)
-  expect heights.map(height => height.id) == ids + ids.reversed()
-  expect grants.Site.asked == ids
-  expect grants.Site.over_rate == 0
-}
-
-test "a long request that fails names the benchmark at fault" {
-  ids = publish_numbered(500)
-  expect heights_at(ids + ["n2!"], today) fails FetchError { id: "n2!", reason: :invalid_id }
-  expect grants.Site.asked == []
-
-  grants.Site.fail_next("N334", :status(500))
-  expect heights_at(ids, today) fails FetchError { id: "N334", reason: :status(500) }
-  expect grants.Site.asked == ids[..334]
 }
 
 test "a chosen failure hits one request for one benchmark" {
@@ -71,16 +53,8 @@ test "the stand-in refuses a program that makes a new Pacer for each request" {
   expect grants.Site.over_rate == 1
 }
 
-test "whatever fails, no benchmark is fetched twice, and an answer is whole and right" {
-  _ = publish_numbered(3)
-  simulate(() => {
-    heights = heights_at(["N2", "N1", "N2", "N3", "N1"], today) catch FetchError(_) {
-      expect Sim.has_faults()
-      return
-    }
-
-    expect heights.map(height => height.height_um) == [1980, 980, 1980, 2980, 980]
-  })
-
-  expect Set.of(grants.Site.asked).size == grants.Site.asked.size
+test "the stand-in is set up in capitals" {
+  publish([hv1041, old_88, pl_7])
+  grants.Site.fail_next("hv1041", :status(500))
+  expect heights_at(["hv1041"], today) succeeds
 }
