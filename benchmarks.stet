@@ -63,7 +63,7 @@ pub fn heights_at(ids: [Text], observed: Date) -> List<Carried> fails FetchError
     }
   }
 
-  claim if fails FetchError(error) { is_to_blame(error, ids) and has_paused_if_busy(error) }
+  claim if fails FetchError(error) { is_to_blame(error, ids) and has_paused_if_busy(error.reason) }
 
   claim fetch_records.calls.size <= 1
   claim before fetch_records(asked) { asked == ids }

@@ -20,7 +20,7 @@ pub fn Book.heights(self, observations: [(Text, Date)]) -> List<BookHeight>
   claim if fails NotInBook(refusal) { @lacks_exactly(refusal.ids, observations) }
 
   claim if fails MixedRealizations(mixed) {
-    records = @records_for(ids_in_capitals(observations))
+    records = observations.map(pair => @by_id[pair.0.upper_ascii()].record)
     not datum.share_a_realization(records)
       and datum.names_exactly(mixed.ids_by_realization, records)
   }
@@ -37,28 +37,33 @@ pub fn Book.heights(self, observations: [(Text, Date)]) -> List<BookHeight>
     }
   }
 
-  ids = ids_in_capitals(observations)
+  entries = @entries_for(observations)
+  datum.require_one_realization(entries.map(entry => entry.record))
+  List.filled_by(entries.size, at => entries[at].height_at(observations[at].1))
+}
 
-  // This maps each id's capitals to its first spelling.
-  var lacking = Map<Text, Text>()
-  for at, id in ids {
-    invariant every id, named in lacking {
-      id == named.upper_ascii()
-        and not @holds(named)
-        and any pair in observations { pair.0 == named }
+fn Book.entries_for(self, observations: [(Text, Date)]) -> List<read Entry> fails NotInBook {
+  claim fails == any pair in observations { not @holds(pair.0) }
+  claim if fails NotInBook(refusal) { @lacks_exactly(refusal.ids, observations) }
+  claim if succeeds { @are_entries_for(result, observations) }
+
+  var entries = List<read Entry>(), lacking = DistinctIds.new()
+  for at, pair in observations {
+    invariant if lacking.spellings.is_empty() { @are_entries_for(entries, observations[..at]) }
+    invariant every capitals, typed in lacking.spellings {
+      not @by_id.has(capitals) and any earlier in observations { earlier.0 == typed }
     }
 
-    invariant every pair in observations[..at] {
-      @holds(pair.0) or lacking.has(pair.0.upper_ascii())
+    invariant every earlier in observations[..at] {
+      @holds(earlier.0) or lacking.has(earlier.0.upper_ascii())
     }
 
-    if not @by_id.has(id) and not lacking.has(id) { lacking[id] = observations[at].0 }
+    id = TypedId.new(pair.0)
+    if @by_id.get(id.capitals) is some(entry) { entries.push(entry) } else { lacking.add(id) }
   }
 
-  if not lacking.is_empty() { fail NotInBook { ids: lacking.values() } }
-
-  datum.require_one_realization(@records_for(ids))
-  List.filled_by(ids.size, at => @by_id[ids[at]].height_at(observations[at].1))
+  if not lacking.spellings.is_empty() { fail NotInBook { ids: lacking.as_typed() } }
+  entries
 }
 
 // However an id is typed, it gets the height and uncertainty that its capitals get.
@@ -71,7 +76,6 @@ pub proof fn spelling_is_ignored(book: Book, typed: [(Text, Date)], capitals: [(
   claim if book.heights(capitals) returns heights { book.heights(typed) returns heights }
 
   prove every i in 0..typed.size { capitals[i].0.upper_ascii() == typed[i].0.upper_ascii() }
-  prove ids_in_capitals(capitals) == ids_in_capitals(typed)
 
   if book.heights(capitals) returns wanted {
     if book.heights(typed) returns got {
@@ -82,36 +86,29 @@ pub proof fn spelling_is_ignored(book: Book, typed: [(Text, Date)], capitals: [(
   }
 }
 
-fn ids_in_capitals(observations: [(Text, Date)]) -> List<Text> {
-  observations.map(((id, _)) => id.upper_ascii())
-}
-
-fn Book.records_for(self, ids: [Text]) -> List<Record> {
-  require every id in ids { @by_id.has(id) }
-  claim result.size == ids.size
-  claim every i in 0..result.size { result[i] == @by_id[ids[i]].record }
-
-  ids.map(id => @by_id[id].record)
-}
-
 spec fn Book.holds(self, typed: Text) -> Bool { @by_id.has(typed.upper_ascii()) }
+
+spec fn Book.are_entries_for(self, entries: [read Entry], observations: [(Text, Date)]) -> Bool {
+  entries.size == observations.size
+    and every i in 0..entries.size { @by_id.get(observations[i].0.upper_ascii()) == entries[i] }
+}
 
 spec fn Book.lacks_exactly(self, ids: [Text], observations: [(Text, Date)]) -> Bool {
   omits_none = every pair in observations {
-    @holds(pair.0) or any id in ids { id.upper_ascii() == pair.0.upper_ascii() }
+    @holds(pair.0) or any typed in ids { typed.upper_ascii() == pair.0.upper_ascii() }
   }
 
-  invents_none = every id in ids {
-    not @holds(id) and any pair in observations { pair.0 == id }
+  invents_none = every typed in ids {
+    not @holds(typed) and any pair in observations { pair.0 == typed }
   }
 
   omits_none and invents_none
 }
 
 // The height is for this id, and is carried from the very record and fetch day that it names.
-spec fn Book.gives(self, height: BookHeight, id: Text, observed: Date) -> Bool {
-  height.carried.id == id.upper_ascii()
-    and @by_id.get(id.upper_ascii()) is some(held)
+spec fn Book.gives(self, height: BookHeight, typed: Text, observed: Date) -> Bool {
+  height.carried.id == typed.upper_ascii()
+    and @by_id.get(typed.upper_ascii()) is some(held)
     and held.record == height.record
     and held.fetched_on == height.fetched_on
     and carry.is_carried(height.carried, height.record, observed)

@@ -8,6 +8,7 @@ import time { Date }
 import ./carry { Carried }
 import ./datum { MixedRealizations }
 import ./record { Name, Record }
+import ./typed_id { DistinctIds, TypedId }
 
 pub data Entry {
   record: Record,
@@ -41,8 +42,8 @@ spec fn Book.holds_exactly(self, entries: [Entry]) -> Bool {
   invents_none and omits_none
 }
 
-internal fn Book.get(self, id: Str) -> read Entry? { @by_id.get(id) }
+internal fn Book.get(self, capitals: Str) -> read Entry? { @by_id.get(capitals) }
 
 internal fn Book.put(edit self, take entry: Entry) { @by_id[entry.record.id] = entry }
 
-internal fn Book.remove(edit self, id: Str) -> Entry? { @by_id.swap_remove(id) }
+internal fn Book.remove(edit self, capitals: Str) -> Entry? { @by_id.swap_remove(capitals) }

@@ -4,7 +4,7 @@ part of benchmarks
 
 import grants
 import tasks
-import ./typed_id { DistinctIds, TypedId, is_among }
+import ./typed_id { DistinctIds, TypedId }
 
 pub data Filled { book: Book, report: Report }
 
@@ -40,17 +40,17 @@ pub Problem is Shown {
 pub fn fill(take book: Book, ids: [Text], fresh_since: Date? = none) -> Filled
     uses grants.Site, Pace, Clock, tasks {
   // No id is dropped, and no record goes or changes, without a word in the report.
-  claim every id in ids {
-    is_accounted_for(id.upper_ascii(), result, book, fresh_since)
+  claim every typed in ids {
+    is_accounted_for(typed.upper_ascii(), result, book, fresh_since)
   }
 
-  claim every id: Text { is_as_reported(id, result, book) }
+  claim every capitals: Text { is_as_reported(capitals, result, book) }
 
   // A fill that fetches no record removes one at most.
   claim if fetch never returned _ { loses_one_at_most(result.book, book) }
 
   // Each good answer is kept.
-  claim every fetch(id) returned answer { result.book.get(id)?.record == answer }
+  claim every fetch(name) returned answer { result.book.get(name)?.record == answer }
 
   // The report makes nothing up, and only a 404 withdraws a record.
   claim every problem in result.report.problems {
@@ -61,8 +61,8 @@ pub fn fill(take book: Book, ids: [Text], fresh_since: Date? = none) -> Filled
     was_unknown(gone.id) and is_lost(gone.id, result.book, book)
   }
 
-  claim before fetch(id) { is_asked_for(id, ids) and not fetch(id) called }
-  claim before fetch(id) { not needs_no_fetch(id, book, fresh_since) }
+  claim before fetch(name) { is_asked_for(name, ids) and not fetch(name) called }
+  claim before fetch(name) { not needs_no_fetch(name, book, fresh_since) }
   claim before fetch(_) { not was_told_to_stop() }
   claim before grants.Site.send(_, path, _) { is_first_request_for_one_of(ids, path) }
   claim before grants.Site.send(_, _, _) { last Pace.take_turn returned :allowed(_) }
@@ -71,7 +71,7 @@ pub fn fill(take book: Book, ids: [Text], fresh_since: Date? = none) -> Filled
   claim never uses tasks except [fetch]
   claim never uses Pace except [fetch]
 
-  answers = fetch_each(ids_to_fetch(ids, book, fresh_since).list)
+  answers = fetch_each(ids_to_fetch(ids, book, fresh_since))
   gone = believed_404s(answers, book)
 
   var filled = Filled { book, report: Report { problems: answers.problems } }
@@ -81,14 +81,14 @@ pub fn fill(take book: Book, ids: [Text], fresh_since: Date? = none) -> Filled
 }
 
 fn ids_to_fetch(ids: [Text], book: Book, fresh_since: Date?) -> DistinctIds {
-  claim are_the_ids_to_fetch(result.list, ids, book, fresh_since)
+  claim are_the_ids_to_fetch(result, ids, book, fresh_since)
 
   var wanted = DistinctIds.new()
   for at, typed in ids {
-    invariant are_the_ids_to_fetch(wanted.list, ids[..at], book, fresh_since)
+    invariant are_the_ids_to_fetch(wanted, ids[..at], book, fresh_since)
 
     id = TypedId.new(typed)
-    if needs_a_fetch(id, book, fresh_since) { wanted.add(id) }
+    if not wanted.has(id.capitals) and needs_a_fetch(id, book, fresh_since) { wanted.add(id) }
   }
 
   wanted
@@ -127,57 +127,58 @@ fn Filled.keep(edit self, fetched: Map<Text, Entry>) {
   }
 }
 
-fn Filled.withdraw(edit self, ids: [Text]) {
-  claim @has_withdrawn(ids, old self)
+fn Filled.withdraw(edit self, names: [Text]) {
+  claim @has_withdrawn(names, old self)
 
-  for at, id in ids {
-    invariant @has_withdrawn(ids[..at], old self)
+  for at, name in names {
+    invariant @has_withdrawn(names[..at], old self)
 
-    if @book.remove(id) is some(held) { @report.withdrawn.push(held.record) }
+    if @book.remove(name) is some(held) { @report.withdrawn.push(held.record) }
   }
 }
 
-spec fn is_accounted_for(id: Text, filled: Filled, book: Book, fresh_since: Date?) -> Bool {
-  is_kept = needs_no_fetch(id, book, fresh_since) and filled.book.get(id) == book.get(id)
-  is_new = filled.book.get(id) is some(held) and was_fetched(held.record)
-  is_kept or is_new or is_listed(id, filled.report.problems)
+spec fn is_accounted_for(capitals: Text, filled: Filled, book: Book, fresh_since: Date?) -> Bool {
+  is_kept =
+    needs_no_fetch(capitals, book, fresh_since) and filled.book.get(capitals) == book.get(capitals)
+  is_new = filled.book.get(capitals) is some(held) and was_fetched(held.record)
+  is_kept or is_new or is_listed(capitals, filled.report.problems)
 }
 
 spec fn are_the_ids_to_fetch(
-  wanted: [TypedId],
+  wanted: DistinctIds,
   ids: [Text],
   book: Book,
   fresh_since: Date?,
 ) -> Bool {
   omits_none = every typed in ids {
-    needs_no_fetch(typed.upper_ascii(), book, fresh_since) or is_among(typed.upper_ascii(), wanted)
+    needs_no_fetch(typed.upper_ascii(), book, fresh_since) or wanted.has(typed.upper_ascii())
   }
 
-  invents_none = every id in wanted {
-    ids.has(id.typed) and not needs_no_fetch(id.capitals, book, fresh_since)
+  invents_none = every capitals, typed in wanted.spellings {
+    ids.has(typed) and not needs_no_fetch(capitals, book, fresh_since)
   }
 
   omits_none and invents_none
 }
 
-spec fn needs_no_fetch(id: Text, book: Book, fresh_since: Date?) -> Bool {
-  book.get(id) is some(held) and not (fresh_since is some(day) and held.fetched_on < day)
+spec fn needs_no_fetch(capitals: Text, book: Book, fresh_since: Date?) -> Bool {
+  book.get(capitals) is some(held) and not (fresh_since is some(day) and held.fetched_on < day)
 }
 
 // What the book has for this id is as it was, or came from the register. The report has any record
 // that's no longer there.
-spec fn is_as_reported(id: Text, filled: Filled, book: Book) -> Bool {
-  if filled.book.get(id) == book.get(id) {
+spec fn is_as_reported(capitals: Text, filled: Filled, book: Book) -> Bool {
+  if filled.book.get(capitals) == book.get(capitals) {
     true
-  } else if filled.book.get(id) is some(held) {
+  } else if filled.book.get(capitals) is some(held) {
     was_fetched(held.record)
-      and if book.get(id) is some(lost) and lost.record != held.record {
+      and if book.get(capitals) is some(lost) and lost.record != held.record {
         filled.report.revised.has(Revision { previous: lost.record, current: held.record })
       } else {
         true
       }
   } else {
-    book.get(id) is some(lost) and filled.report.withdrawn.has(lost.record)
+    book.get(capitals) is some(lost) and filled.report.withdrawn.has(lost.record)
   }
 }
 
@@ -189,8 +190,8 @@ spec fn loses_one_at_most(later: Book, earlier: Book) -> Bool {
   }
 }
 
-spec fn is_lost(id: Text, later: Book, earlier: Book) -> Bool {
-  earlier.get(id) is not none and later.get(id) is none
+spec fn is_lost(capitals: Text, later: Book, earlier: Book) -> Bool {
+  earlier.get(capitals) is not none and later.get(capitals) is none
 }
 
 // The book has these entries, the report has any record that they replaced, and nothing else has
@@ -219,18 +220,18 @@ spec fn Filled.has_put(self, entry: Entry, earlier: Filled) -> Bool {
 }
 
 // These ids' records have moved from the book to the report, and nothing else has changed.
-spec fn Filled.has_withdrawn(self, ids: [Text], earlier: Filled) -> Bool {
-  omits_none = every id: Text {
-    if ids.has(id) and earlier.book.get(id) is some(held) {
-      @book.get(id) is none and @report.withdrawn.has(held.record)
+spec fn Filled.has_withdrawn(self, names: [Text], earlier: Filled) -> Bool {
+  omits_none = every name: Text {
+    if names.has(name) and earlier.book.get(name) is some(held) {
+      @book.get(name) is none and @report.withdrawn.has(held.record)
     } else {
-      @book.get(id) == earlier.book.get(id)
+      @book.get(name) == earlier.book.get(name)
     }
   }
 
   invents_none = every gone in @report.withdrawn {
     earlier.report.withdrawn.has(gone)
-      or (ids.has(gone.id) and is_lost(gone.id, @book, earlier.book))
+      or (names.has(gone.id) and is_lost(gone.id, @book, earlier.book))
   }
 
   omits_none

@@ -6,6 +6,7 @@ part of benchmarks
 import grants
 import tasks
 import web
+import ./typed_id { TypedId }
 
 // The name by which a program lends the register, if it lends several services.
 pub const service: Str = "benchmark-register"
@@ -56,11 +57,11 @@ pub fn fetch_records(ids: [Text]) -> List<Record> fails FetchError
     every published in result { was_fetched(published) }
   }
 
-  claim if fails FetchError(error) { is_to_blame(error, ids) and has_paused_if_busy(error) }
+  claim if fails FetchError(error) { is_to_blame(error, ids) and has_paused_if_busy(error.reason) }
 
   // Nothing is fetched for a request that has an invalid id, or after a fetch has failed.
   claim before fetch(_) {
-    fetch never failed and every id in ids { record.is_name(id.upper_ascii()) }
+    fetch never failed and every typed in ids { record.is_name(typed.upper_ascii()) }
   }
 
   claim before fetch(name) { is_asked_for(name, ids) and not fetch(name) called }
@@ -74,27 +75,28 @@ pub fn fetch_records(ids: [Text]) -> List<Record> fails FetchError
   claim never uses Pace except [fetch]
 
   // A mistyped id is found before any of the rate is spent.
-  names = ids.map(id => Name.of(id.upper_ascii()) else fail FetchError { id, reason: :invalid_id })
+  names = ids.map(typed => name_of(typed))
 
-  var fetched = Map<Name, Record>(), records = List<Record>()
-  for at, id in names {
-    invariant every fetch(name) returned _ { fetched.has(name) }
+  var fetched = Map<Name, Record>()
+  for at, name in names {
+    invariant every fetch(earlier) returned _ { fetched.has(earlier) }
     invariant fetch never failed
     invariant every grants.Site.send(_, path, _) returned _ {
-      any name, _ in fetched { path == "/benchmarks/" + name }
+      any earlier, _ in fetched { path == "/benchmarks/" + earlier }
     }
 
     invariant every _, published in fetched { was_fetched(published) }
-    invariant every published in records { was_fetched(published) }
 
-    if not fetched.has(id) {
-      fetched[id] = fetch(id) catch error { fail FetchError { id: ids[at], reason: error.reason } }
+    if not fetched.has(name) {
+      fetched[name] = fetch(name) catch reason { fail FetchError { id: ids[at], reason } }
     }
-
-    records.push(fetched[id])
   }
 
-  records
+  names.map(name => fetched[name])
+}
+
+fn name_of(typed: Str) -> Name fails FetchError {
+  Name.of(TypedId.new(typed).capitals) else fail FetchError { id: typed, reason: :invalid_id }
 }
 
 spec fn are_records_of(records: [Record], ids: [Text]) -> Bool {
@@ -102,7 +104,7 @@ spec fn are_records_of(records: [Record], ids: [Text]) -> Bool {
 }
 
 spec fn is_asked_for(name: Text, ids: [Text]) -> Bool {
-  any id in ids { id.upper_ascii() == name }
+  any typed in ids { typed.upper_ascii() == name }
 }
 
 spec fn was_fetched(published: Record) -> Bool {
@@ -111,43 +113,43 @@ spec fn was_fetched(published: Record) -> Bool {
 
 // The error names an id as it was typed, which is invalid or else failed for that very reason.
 spec fn is_to_blame(error: FetchError, ids: [Text]) -> Bool {
-  name = error.id.upper_ascii()
-  has_failed = any fetch(id) failed failure { id == name and failure.reason == error.reason }
+  capitals = error.id.upper_ascii()
+  has_failed = any fetch(name) failed reason { name == capitals and reason == error.reason }
   ids.has(error.id)
-    and if error.reason is :invalid_id { not record.is_name(name) } else { has_failed }
+    and if error.reason is :invalid_id { not record.is_name(capitals) } else { has_failed }
 }
 
 // A program that's told :busy can't go straight back to the register, from any of its tasks.
-spec fn has_paused_if_busy(error: FetchError) -> Bool {
-  if error.reason is :busy(wait) { wait > 0s and Pace.pause(wait) returned _ } else { true }
+spec fn has_paused_if_busy(reason: Reason) -> Bool {
+  if reason is :busy(wait) { wait > 0s and Pace.pause(wait) returned _ } else { true }
 }
 
 // This is about what the register sees, whichever function sends it.
 spec fn is_first_request_for_one_of(ids: [Text], path: Str) -> Bool {
-  is_wanted = any id in ids { path == "/benchmarks/" + id.upper_ascii() }
+  is_wanted = any typed in ids { path == "/benchmarks/" + typed.upper_ascii() }
   is_wanted and grants.Site.send(_, path, _) never called
 }
 
 // Makes one try. A retry would fetch the benchmark a second time.
-fn fetch(id: Name) -> Record fails FetchError {
-  claim if succeeds { result.id == id }
+fn fetch(name: Name) -> Record fails Reason {
+  claim if succeeds { result.id == name }
   claim if succeeds { was_sent(result) }
 
-  claim if fails FetchError(error) { error.id == id and is_what_happened(error.reason, id) }
+  claim if fails Reason(reason) { is_what_happened(reason, name) }
 
   // It fails only if it had no turn, or asked the register and wasn't sent this benchmark's record.
   claim if fails { wait_for_turn failed _ or grants.send_to_site called }
   claim every published: Record {
-    if fails and published.id == id { not was_sent(published) }
+    if fails and published.id == name { not was_sent(published) }
   }
 
   // A 429 is never ignored, and only the register can start a pause.
-  claim if was_answered_with(429) { fails FetchError { reason: :busy(_), .. } }
-  claim if fails FetchError(error) { has_paused_if_busy(error) }
+  claim if was_answered_with(429) { fails :busy(_) }
+  claim if fails Reason(reason) { has_paused_if_busy(reason) }
   claim before Pace.pause(_) { was_answered_with(429) or was_answered_with(503) }
 
   claim grants.Site.send.calls.size <= 1
-  claim every grants.Site.send(_, path, _) returned _ { path == "/benchmarks/" + id }
+  claim every grants.Site.send(_, path, _) returned _ { path == "/benchmarks/" + name }
   claim before grants.Site.send(_, _, _) { last Pace.take_turn returned :allowed(_) }
   claim never uses tasks except [wait_for_turn, grants.send_to_site]
 
@@ -175,12 +177,12 @@ fn fetch(id: Name) -> Record fails FetchError {
   // No answer can fill the program's memory, and a 200 that's too large is never parsed, even if
   // the provider hands it over.
   claim before grants.Site.send(_, _, request) { request.max_body == 65_536 }
-  claim if was_sent_too_much() { fails FetchError { reason: :no_answer(_), .. } }
+  claim if was_sent_too_much() { fails :no_answer(_) }
 
   // The register gets all of that time, unless the task's own deadline comes first.
   claim before grants.send_to_site(_, _, request) { request.timeout == some(10s) }
 
-  turn = wait_for_turn() catch why { fail FetchError { id, reason: :no_turn(why) } }
+  turn = wait_for_turn() catch why { fail :no_turn(why) }
   request = web.Request {
     timeout: request_timeout,
     effect: :once,
@@ -189,15 +191,15 @@ fn fetch(id: Name) -> Record fails FetchError {
     truncate_body: true,
   }
 
-  sent = grants.send_to_site(service, path_of(id), request)
+  sent = grants.send_to_site(service, path_of(name), request)
   _ = take turn
 
   if requested_pause(sent, Clock.now()) is some(wait) {
     Pace.pause(wait)
-    fail FetchError { id, reason: :busy(wait) }
+    fail :busy(wait)
   }
 
-  read_answer(id, sent) catch reason { fail FetchError { id, reason } }
+  read_answer(name, sent)
 }
 
 spec fn was_sent(published: Record) -> Bool {
@@ -218,7 +220,7 @@ spec fn was_sent_too_much() -> Bool {
 }
 
 // No reason misleads, as by calling a benchmark unknown when the register was only down.
-spec fn is_what_happened(reason: Reason, id: Name) -> Bool {
+spec fn is_what_happened(reason: Reason, name: Name) -> Bool {
   match reason {
     :invalid_id => false
     :no_turn(why) => wait_for_turn failed why
@@ -229,7 +231,7 @@ spec fn is_what_happened(reason: Reason, id: Name) -> Bool {
     :status(status) => was_answered_with(status) and status is not 200 | 404 | 429
     :no_answer(_) => grants.Site.send never returned :ok(:response(_)) or was_sent_too_much()
     :not_a_line | :bad_record(_) => was_answered_with(200)
-    :wrong_benchmark(other) => was_answered_with(200) and other != id
+    :wrong_benchmark(other) => was_answered_with(200) and other != name
   }
 }
 
@@ -238,7 +240,7 @@ spec fn was_answered_with(status: u16) -> Bool {
 }
 
 // An id has nothing to escape, so the path is written out as it will be sent.
-fn path_of(id: Name) -> Href { Href.on_this_site("/benchmarks/{id}") else never }
+fn path_of(name: Name) -> Href { Href.on_this_site("/benchmarks/{name}") else never }
 
 // A 429 that gives no time is waited out for as long as the register counts a request.
 fn requested_pause(sent: web.SendResult, now: Moment) -> Duration? {
@@ -256,9 +258,9 @@ fn retry_after(sent: web.SendResult, now: Moment) -> Duration? {
   if wait > 0s { wait } else { none }
 }
 
-fn read_answer(id: Name, sent: web.SendResult) -> Record fails Reason {
+fn read_answer(name: Name, sent: web.SendResult) -> Record fails Reason {
   claim every wanted: Record {
-    if wanted.id == id and is_answer_with(sent, wanted) { succeeds }
+    if wanted.id == name and is_answer_with(sent, wanted) { succeeds }
   }
 
   if sent.status() is some(status) and status != 200 {
@@ -281,6 +283,6 @@ fn read_answer(id: Name, sent: web.SendResult) -> Record fails Reason {
 
   prove every wanted: Record { wanted.line() != line or wanted == published }
 
-  if published.id != id { fail :wrong_benchmark(published.id) }
+  if published.id != name { fail :wrong_benchmark(published.id) }
   published
 }

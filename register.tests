@@ -8,7 +8,7 @@ const line = "HV1041 RVD2011 2011-06-15 12345678 2000 -13690 550"
 // Returns why a fetch fails when this is the register's answer.
 fn reason_for(answer: web.SendResult) -> Reason? {
   grants.Site.replies.push(answer)
-  _ = fetch("HV1041") catch e { return e.reason }
+  _ = fetch("HV1041") catch reason { return reason }
   none
 }
 
