@@ -1,7 +1,12 @@
+// Tests `wait_for_turn` by itself, with no register. tests/pacing.tests goes through the public
+// calls.
+
 import cores
 import sim
 
-test "the count of turns holds the rate" with Pace = Pacer.new() {
+with Pace = Pacer.new()
+
+test "tasks that ask at once get 60 turns in each 70 seconds" {
   sim.set_max_delay(0ms)
   start = Clock.monotonic()
   waits = tasks.map_index(130, _ => {
@@ -12,13 +17,13 @@ test "the count of turns holds the rate" with Pace = Pacer.new() {
   expect waits.sorted() == List.filled(60, 0s) + List.filled(60, 70s) + List.filled(10, 140s)
 }
 
-test "a task that the count holds back past its deadline gives up" with Pace = Pacer.new() {
+test "a task whose turn would come after its deadline gives up" {
   for _ in 0..60 { _ = wait_for_turn() }
   expect tasks.limit_waits(30s, () => { _ = wait_for_turn() }) fails :timed_out
   expect Pace.take_turn.calls.count(call => call.result is some(:allowed(_))) == 60
 }
 
-test "a pause holds up a task that's already first in line" with Pace = Pacer.new() {
+test "a pause holds up a task that's already first in line" {
   for _ in 0..60 { _ = wait_for_turn() }
   start = Clock.monotonic()
   _ = tasks.all(
@@ -31,14 +36,14 @@ test "a pause holds up a task that's already first in line" with Pace = Pacer.ne
   expect (Clock.monotonic() - start).seconds() == 360
 }
 
-test "a turn that a pause puts past the deadline is refused at once" with Pace = Pacer.new() {
+test "a turn that a pause puts past the deadline is refused at once" {
   Pace.pause(5m)
   start = Clock.monotonic()
   expect tasks.limit_waits(1m, () => { _ = wait_for_turn() }) fails :timed_out
   expect (Clock.monotonic() - start).seconds() == 0
 }
 
-test "tasks get their turns in the order that they asked" with Pace = Pacer.new() {
+test "tasks get their turns in the order that they asked" {
   for _ in 0..60 { _ = wait_for_turn() }
   start = Clock.monotonic()
   seconds = tasks.map_index(70, n => {
@@ -50,7 +55,7 @@ test "tasks get their turns in the order that they asked" with Pace = Pacer.new(
   expect seconds == List.filled(60, 70) + List.filled(10, 140)
 }
 
-test "several cores share one count" with Pace = Pacer.new() {
+test "tasks on several cores share the rate" {
   for _ in 0..58 { _ = wait_for_turn() }
   start = Clock.monotonic()
   is_held = simulate(only: [], () => cores.map([1, 2, 3, 4], _ => {
@@ -61,7 +66,7 @@ test "several cores share one count" with Pace = Pacer.new() {
   expect is_held.sorted() == [false, false, true, true]
 }
 
-test "a task that's stopped while it holds a turn doesn't keep it" with Pace = Pacer.new() {
+test "a task that's stopped while it holds a turn doesn't keep it" {
   sim.allow_panics(60)
   for _ in 0..60 {
     expect tasks.isolated(() => {
@@ -75,7 +80,7 @@ test "a task that's stopped while it holds a turn doesn't keep it" with Pace = P
   expect (Clock.monotonic() - start).seconds() <= 70
 }
 
-test "a task that's stopped while it waits doesn't hold up the line" with Pace = Pacer.new() {
+test "a task that's stopped while it waits doesn't hold up the line" {
   sim.allow_panics(1)
   for _ in 0..60 { _ = wait_for_turn() }
   start = Clock.monotonic()
@@ -89,7 +94,7 @@ test "a task that's stopped while it waits doesn't hold up the line" with Pace =
   expect (Clock.monotonic() - start).seconds() == 70
 }
 
-test "tasks that are canceled take no turn, and hold up nobody" with Pace = Pacer.new() {
+test "tasks that are canceled take no turn, and hold up nobody" {
   sim.set_max_delay(0ms)
   for _ in 0..60 { _ = wait_for_turn() }
   start = Clock.monotonic()
@@ -109,8 +114,7 @@ test "tasks that are canceled take no turn, and hold up nobody" with Pace = Pace
   expect seconds == List.filled_by(120, n => if n % 2 == 0 { 70 } else { 10 })
 }
 
-test "a task that's canceled or out of time takes no turn, though one is free"
-    with Pace = Pacer.new() {
+test "a task that's canceled or out of time takes no turn, though one is free" {
   expect tasks.limit_waits(0s, () => { _ = wait_for_turn() }) fails :timed_out
   expect tasks.cancel_when(
     () => {

@@ -155,9 +155,9 @@ fn fetch(name: Name) -> Record fails Reason {
 
   // It holds its turn while it sends, and ends that turn and no other.
   claim before grants.Site.send(_, _, _) { Pace.end_turn never called }
-  claim after Pace.take_turn() returned :allowed(number) { Pace.end_turn(number) called }
-  claim every number: Int {
-    Pace.end_turn(number) never returned _ or Pace.take_turn returned :allowed(number)
+  claim after Pace.take_turn() returned :allowed(turn_number) { Pace.end_turn(turn_number) called }
+  claim every turn_number: Int {
+    Pace.end_turn(turn_number) never returned _ or Pace.take_turn returned :allowed(turn_number)
   }
 
   // A redirect that's followed would be a request that took no turn, and one with a longer timeout

@@ -16,14 +16,17 @@ pub const published_rate: WindowLimit = WindowLimit { n: 60, per: 1m }
 // How long a request may take, including the time to connect.
 pub const request_timeout = 10s
 
-pub data Turn { number: Int, given_at: MonotonicTime, ended_at: MonotonicTime? = none }
+// Turns are numbered as they're given.
+pub type TurnNumber = Int
+
+pub data Turn { number: TurnNumber, given_at: MonotonicTime, ended_at: MonotonicTime? = none }
 
 // A turn's number, or else the least time until there could be room for one.
-pub type Decision = allowed(Int) | wait(Duration)
+pub type Decision = allowed(TurnNumber) | wait(Duration)
 
 pub type Turns {
   counting: List<Turn> = [],
-  next_number: Int = 0,
+  next_number: TurnNumber = 0,
   pub readonly latest: MonotonicTime = MonotonicTime.distant_past(),
   pub readonly paused_until: MonotonicTime = MonotonicTime.distant_past(),
   pub readonly given: ProofOnly<List<Turn>> = proof_only([]),  // Every turn so far.
@@ -79,7 +82,7 @@ pub fn Turns.time_until_room(self, now: MonotonicTime) -> Duration {
 }
 
 // Notes that this turn's call has ended. Saying so again changes nothing.
-pub fn Turns.end(edit self, number: Int, now: MonotonicTime) {
+pub fn Turns.end(edit self, number: TurnNumber, now: MonotonicTime) {
   claim @has_ended(number, old self, now)
 
   at = max(now, @latest)
@@ -101,7 +104,7 @@ fn Turn.time_left(self, now: MonotonicTime) -> Duration {
   published_rate.per + max(request_timeout + (@given_at - now), ended_at - now)
 }
 
-fn Turn.after_end_of(self, number: Int, now: MonotonicTime) -> Turn {
+fn Turn.after_end_of(self, number: TurnNumber, now: MonotonicTime) -> Turn {
   if @number == number and @ended_at is none { Turn { ..self, ended_at: now } } else { self }
 }
 
