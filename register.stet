@@ -87,6 +87,10 @@ pub fn fetch_records(ids: [Text]) -> List<Record> fails FetchError
 
     invariant every _, published in fetched { was_fetched(published) }
 
+    // These mention no calls, so that a project that adds this package can prove the result's ids.
+    invariant every earlier, published in fetched { published.id == earlier }
+    invariant every earlier in names[..at] { fetched.has(earlier) }
+
     if not fetched.has(name) {
       fetched[name] = fetch(name) catch reason { fail FetchError { id: ids[at], reason } }
     }
