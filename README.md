@@ -5,6 +5,7 @@ A Stet package that fetches benchmark heights of record from a register, and car
 ## Using it
 Add it with `stet add DIR survey/benchmarks`, where DIR is this folder. In your package.stet, put `may use Clock, grants.Site, tasks` below its entry, and `may connect to $REGISTER_URL` in your program's limits. The package can reach only the register that you lend it.
 
+<!-- example: heights -->
 ```stet
 import grants
 import settings
@@ -57,6 +58,7 @@ A carried height is `height + rate × days`, with a half micrometre rounded away
 ## Testing your program
 In a .tests file, `with benchmarks` provides a Pacer and a stand-in register, which enforces the real one's rate. benchmarks.fakes lists the failures that you can choose, and `:status(404)` stands for a withdrawn benchmark. Set it up with ids in capitals. A `with grants.Site` in the code under test would take the stand-in's place, so test the code that's inside it.
 
+<!-- example: test -->
 ```stet
 import grants
 import survey/benchmarks { FetchError, Record }
@@ -76,6 +78,7 @@ test "a sinking benchmark, once the register is back" with benchmarks {
 ## A control book
 A `Book` holds a job's records, each with the UTC day on which it was fetched. You can fill it over several tries, save it, refresh it and use it offline. This program fetches only what its saved book lacks or fetched before 2027-01-01, so run it again if it reports a problem. It also needs `may edit job.book` in its limits.
 
+<!-- example: book -->
 ```stet
 import grants
 import io
@@ -223,4 +226,4 @@ Here, ids that differ only in small letters and capitals count as one id. A *fet
 - The stand-in, including its rate, which is tested at its edges and against a plain count.
 - The demo, and the three examples above. The demo and the first example are run over real HTTP, against registers that drop their connections. So is the control book's example, against one that fails, and with a book of 50,000 records.
 
-slow/rate.sh checks the rate over real HTTP, by the real clock. It takes two and a half minutes, so `stet test --scripts` leaves it out.
+slow/rate.py checks the rate over real HTTP, by the real clock. It takes two and a half minutes, so `stet test --scripts` leaves it out.

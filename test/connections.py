@@ -9,10 +9,10 @@ import itertools
 import socket
 import time
 
-from real_http import build, build_text, readme_example, record_of, run, sized, work_folder
+from real_http import build_demo, build_program, good_answer, run, sized, work_folder
+from samples import EXAMPLE_IDS, readme_program, replaced
 
 IDS = [f"B{n}" for n in range(20)]
-EXAMPLE_IDS = ["HV1041", "PL-7"]
 
 
 # The ways that a register can be done with a connection, without having said so. Those that wait
@@ -43,7 +43,7 @@ def by_going_silent(connection):
 def closes(way, after_answers):
     def serve(connection):
         for id in itertools.islice(connection.requests(), after_answers):
-            connection.send(record_of(id))
+            connection.send(good_answer(id))
         way(connection)
 
     return serve
@@ -53,9 +53,9 @@ def hangs_up_on(unlucky_id, after_bytes):
     def serve(connection):
         for id in connection.requests():
             if id == unlucky_id:
-                connection.send(record_of(id)[:after_bytes])
+                connection.send(good_answer(id)[:after_bytes])
                 return
-            connection.send(record_of(id))
+            connection.send(good_answer(id))
 
     return serve
 
@@ -76,11 +76,11 @@ def expect_no_answer(command, serve, ids):
 
 
 with work_folder() as work:
-    demo = [build("demo/main.stet", f"{work}/demo"), "2027-01-07"]
-    example = [build_text(readme_example(1), f"{work}/example")]
+    demo = build_demo(work)
+    example = build_program(readme_program("heights"), work)
 
     for ids in ["A"], ["A", "B"], ["A", "B", "C"]:
-        for after_bytes in range(len(record_of("A"))):
+        for after_bytes in range(len(good_answer("A"))):
             expect_no_answer(demo + ["A", "B", "C"], hangs_up_on(ids[-1], after_bytes), ids)
     expect_no_answer(example, hangs_up_on("PL-7", after_bytes=0), EXAMPLE_IDS)
 
@@ -93,7 +93,7 @@ with work_folder() as work:
         expect_heights(demo + IDS, closes(at_once, after_answers=1), IDS)
 
     # README.md says what happens to a program whose client keeps its connections.
-    keeping = [build_text(readme_example(1).replace("reuse: :never", ""), f"{work}/keeping")]
+    keeping = build_program(replaced(readme_program("heights"), "reuse: :never", ""), work)
     expect_no_answer(keeping, hangs_up_on("PL-7", after_bytes=0), EXAMPLE_IDS)
     ended, seen = run(keeping, closes(as_a_request_arrives, after_answers=1))
     assert "can't fetch benchmark PL-7: the register didn't answer" in ended.stderr, ended

@@ -5,7 +5,7 @@ Whatever its status, size and framing, an answer gets the right reason, and take
 over what a good run does.
 """
 
-from real_http import build, build_text, head, record_of, run, sized, work_folder
+from real_http import build_demo, build_program, good_answer, head, run, sized, work_folder
 
 FORWARDING = """
 import benchmarks { Pace, Pacer }
@@ -87,11 +87,11 @@ def fetch(command, answer):
 
 
 with work_folder() as work:
-    demo = [build("demo/main.stet", f"{work}/demo"), "2027-01-07", "A"]
-    forwarding = [build_text(FORWARDING, f"{work}/forwarding")]
+    demo = build_demo(work) + ["A"]
+    forwarding = build_program(FORWARDING, work)
 
     for command in demo, forwarding:
-        ended, usual_peak = fetch(command, record_of("A"))
+        ended, usual_peak = fetch(command, good_answer("A"))
         assert ended.returncode == 0, ended
 
         for name, answer, reason in cases():

@@ -8,7 +8,7 @@ import subprocess
 import tempfile
 import threading
 
-README_IDS = '["HV1041", "PL-7"]'
+from samples import line_of
 
 
 class Connection(socketserver.StreamRequestHandler):
@@ -39,41 +39,42 @@ def sized(status, body, *headers):
     return head(status, f"Content-Length: {len(body)}", *headers) + body
 
 
-def record_of(id):
-    """The whole answer for a benchmark that stays at one metre."""
-    return sized(200, f"{id} R1 2020-01-01 1000000 2000 0 0\n".encode())
+def good_answer(id):
+    """The whole HTTP answer that has this benchmark's record."""
+    return sized(200, f"{line_of(id)}\n".encode())
 
 
-def text_of(lines):
-    """The control book that has these lines."""
-    return "".join(f"{line}\n" for line in ["control-book 1", *sorted(lines), f"end {len(lines)}"])
+def register(statuses={}):
+    """Serves each benchmark's record, or else the status that's given for its id."""
+
+    def serve(connection):
+        for id in connection.requests():
+            connection.send(sized(statuses[id], b"") if id in statuses else good_answer(id))
+
+    return serve
 
 
 def work_folder():
     """It's inside the package, so that a program that's written there can import it."""
     os.makedirs("tmp", exist_ok=True)
-    return tempfile.TemporaryDirectory(dir="tmp")
+    return tempfile.TemporaryDirectory(dir=os.path.abspath("tmp"))
 
 
-def readme_example(number, ids=README_IDS):
-    """One of README.md's examples, as a program inside the package's own folder would have it."""
-    source = pathlib.Path("README.md").read_text("utf-8").split("```stet\n")[number].split("```")[0]
-    assert README_IDS in source
-    return source.replace("import survey/benchmarks", "import benchmarks").replace(README_IDS, ids)
+def build_demo(work):
+    """Returns the command that runs the demo for 2027-01-07, on any ids that are added to it."""
+    subprocess.run(["stet", "build", "demo/main.stet", "-o", f"{work}/demo"], check=True)
+    return [f"{work}/demo", "2027-01-07"]
 
 
-def build(source, program):
-    subprocess.run(["stet", "build", source, "-o", program], check=True)
-    return program
-
-
-def build_text(source, folder):
-    os.mkdir(folder)
+def build_program(source, work):
+    """Returns the command that runs the program with this source."""
+    folder = tempfile.mkdtemp(prefix="program", dir=work)
     pathlib.Path(folder, "main.stet").write_text(source, "utf-8")
-    return build(f"{folder}/main.stet", f"{folder}/main")
+    subprocess.run(["stet", "build", f"{folder}/main.stet", "-o", f"{folder}/main"], check=True)
+    return [f"{folder}/main"]
 
 
-def run(command, serve, folder=None):
+def run(command, serve, folder=None, timeout=60):
     """Runs a command against a register that calls `serve` for each connection.
 
     Returns how the command ended, and the id of each request that the register read.
@@ -84,7 +85,7 @@ def run(command, serve, folder=None):
         env = {**os.environ, "REGISTER_URL": f"http://127.0.0.1:{server.server_address[1]}"}
         try:
             ended = subprocess.run(
-                command, cwd=folder, env=env, capture_output=True, text=True, timeout=60
+                command, cwd=folder, env=env, capture_output=True, text=True, timeout=timeout
             )
         finally:
             server.shutdown()

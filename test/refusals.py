@@ -1,29 +1,14 @@
 #!/usr/bin/env python3
 """Checks that the demo and README.md's examples print each refusal whole, however long it is."""
 
-import os
 import pathlib
 
-from real_http import build, build_text, readme_example, run, sized, text_of, work_folder
+from real_http import build_demo, build_program, register, run, work_folder
+from samples import book_text, line_of, readme_program
 
 FROM_ARGUMENTS = 'Env.args().map(id => "{id}")'
 LONG_ID = "X" * 2000 + "-END"
 LONG_ID_IS_INVALID = f"can't fetch benchmark {LONG_ID}: an id is 1 to 32 letters, digits and hyphens"
-
-
-def line_of(id):
-    realization = "RVD1988" if id == "OLD-88" else "RVD2011"
-    return f"{id} {realization} 2027-01-01 5000000 2000 -10000 0"
-
-
-def healthy(connection):
-    for id in connection.requests():
-        connection.send(sized(200, f"{line_of(id)}\n".encode()))
-
-
-def busy(connection):
-    for _ in connection.requests():
-        connection.send(sized(429, b""))
 
 
 def numbered(count):
@@ -48,25 +33,25 @@ def expect_refusal(command, serve, folder, asked, *messages):
 
 
 with work_folder() as work:
-    work = os.path.abspath(work)
-    demo = [build("demo/main.stet", f"{work}/demo"), "2027-01-07"]
-    first = [build_text(readme_example(1, FROM_ARGUMENTS), f"{work}/first")]
-    third = [build_text(readme_example(3, FROM_ARGUMENTS), f"{work}/third")]
+    demo = build_demo(work)
+    fetching = build_program(readme_program("heights", FROM_ARGUMENTS), work)
+    filling = build_program(readme_program("book", FROM_ARGUMENTS), work)
+    healthy, busy = register(), register({"HV1000": 429})
     book = pathlib.Path(work, "job.book")
 
     for count in 1, 120, 50_000:
         ids = numbered(count)
-        book.write_text(text_of([f"{line_of(id)} 2027-01-07" for id in ids + ["OLD-88"]]))
-        expect_refusal(third + ids + ["OLD-88"], healthy, work, [], mixed(ids))
+        book.write_text(book_text([f"{line_of(id)} 2027-01-07" for id in ids + ["OLD-88"]]))
+        expect_refusal(filling + ids + ["OLD-88"], healthy, work, [], mixed(ids))
 
     for count in 1, 200, 50_000:
         ids = numbered(count)
         book.unlink()
-        expect_refusal(third + ids, busy, work, ["HV1000"], lacking(ids))
+        expect_refusal(filling + ids, busy, work, ["HV1000"], lacking(ids))
 
-    expect_refusal(third + [LONG_ID], healthy, work, [], LONG_ID_IS_INVALID, lacking([LONG_ID]))
+    expect_refusal(filling + [LONG_ID], healthy, work, [], LONG_ID_IS_INVALID, lacking([LONG_ID]))
 
-    for program in demo, first:
+    for program in demo, fetching:
         ids = [f"{n:032}" for n in range(40)]
         expect_refusal(program + ids + ["OLD-88"], healthy, work, ids + ["OLD-88"], mixed(ids))
         expect_refusal(program + [LONG_ID], healthy, work, [], LONG_ID_IS_INVALID)
