@@ -49,7 +49,7 @@ fn main() -> u8 {
 | `carry_all(records, observed)` | Carries records that you already have, with no network |
 | `Record.parse(line)`, `record.line()` | Read and write the register's format |
 
-Each of those requests gives all of its heights or none. `MixedRealizations` lists its benchmarks by realization, in `ids_by_realization`. `FetchError` has the `id` that couldn't be fetched, and a `reason` (see register.stet). Nothing is retried.
+Each of those requests gives all of its heights or none. `MixedRealizations` lists its benchmarks by realization, in `ids_by_realization`. `FetchError` has the `id` that couldn't be fetched, and a `reason` (see fetch_error.stet). Nothing is retried.
 
 **An id** is 1 to 32 English letters, digits and hyphens. In a request, a fill or heights from a book, a to z stand for their capitals, so `hv1041` and `HV1041` are one id, and the register is asked for it once, in capitals. Whatever comes from a record has the register's spelling, so match heights to your ids by position. A `FetchError`, a fill's `problems` and `NotInBook` name an id as you first typed it. The register's records and a book's text still need capitals.
 

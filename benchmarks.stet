@@ -4,7 +4,7 @@ pub module
 
 must only panic explicitly
 
-part fill_fetches, filling, pace, register
+part fetch, fetch_answer, fetch_error, fetch_records, fetch_specs, fill_fetches, filling, pace
 
 import grants
 import time { Date }

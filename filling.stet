@@ -194,8 +194,8 @@ spec fn is_lost(capitals: Text, later: Book, earlier: Book) -> Bool {
   earlier.get(capitals) is not none and later.get(capitals) is none
 }
 
-// The book has these entries, the report has any record that they replaced, and nothing else has
-// changed.
+// The book has these entries, and `revised` has any record that they replaced. The rest of the book
+// and the other lists are as they were.
 spec fn Filled.has_kept(self, fetched: Map<Text, Entry>, earlier: Filled) -> Bool {
   omits_none = every name: Text {
     if fetched.get(name) is some(entry) {

@@ -1,3 +1,5 @@
+// Makes single fetches, with answers that the stand-in can't be told to give.
+
 import grants { FakeSite }
 import sim
 
@@ -10,6 +12,14 @@ fn reason_for(answer: web.SendResult) -> Reason? {
   grants.Site.replies.push(answer)
   _ = fetch("HV1041") catch reason { return reason }
   none
+}
+
+// Returns how many seconds a good fetch takes, which shows whether there's a pause.
+fn seconds_to_fetch() -> Int {
+  grants.Site.by_path["/benchmarks/HV1041"] = web.reply(200, "{line}\n")
+  start = Clock.monotonic()
+  _ = fetch("HV1041")
+  (Clock.monotonic() - start).seconds()
 }
 
 test "a record is fetched by one GET of its id" {
@@ -78,14 +88,6 @@ test "the start of a larger answer isn't taken for a record" {
   expect reason_for(:response(start)) is some(:no_answer(_))
 }
 
-// Returns how many seconds it takes to fetch the benchmark this many times.
-fn seconds_to_fetch(times: Int) -> Int {
-  grants.Site.by_path["/benchmarks/HV1041"] = web.reply(200, "{line}\n")
-  start = Clock.monotonic()
-  for _ in 0..times { _ = fetch("HV1041") }
-  (Clock.monotonic() - start).seconds()
-}
-
 test "a pause that the register asks for holds up the next fetch" {
   (answer, wait) = each(
     (web.reply(429, headers: [("retry-after", "25")]), 25s),
@@ -100,13 +102,13 @@ test "a pause that the register asks for holds up the next fetch" {
   )
   expect reason_for(answer) == :busy(wait)
   expect grants.Site.sent.size == 1
-  expect seconds_to_fetch(1) == wait.seconds()
+  expect seconds_to_fetch() == wait.seconds()
 }
 
 test "a pause may be asked for as a date" {
   until = "Mon, 01 Mar 2027 10:00:00 GMT"
   expect reason_for(web.reply(503, headers: [("retry-after", until)])) is some(:busy(_))
-  _ = seconds_to_fetch(1)
+  _ = seconds_to_fetch()
   expect "{Clock.now()}".starts_with("2027-03-01T10:00:00")
 }
 
@@ -125,34 +127,17 @@ test "only a Retry-After that's still ahead counts, as a number or a date" (ahea
     == if wait > 0s { Reason.busy(wait) } else { Reason.status(503) }
 
   // A sleep lasts whole milliseconds.
-  _ = seconds_to_fetch(1)
+  _ = seconds_to_fetch()
   expect wait <= Clock.now() - start < wait + 1ms
 }
 
 test "a 503 whose Retry-After comes to no time starts no pause" {
   retry_after = each("0", "Thu, 01 Jan 1970 00:00:00 GMT")
   expect reason_for(web.reply(503, headers: [("retry-after", retry_after)])) == :status(503)
-  expect seconds_to_fetch(1) == 0
+  expect seconds_to_fetch() == 0
 }
 
 test "another status starts no pause, even with Retry-After" {
   expect reason_for(web.reply(500, headers: [("retry-after", "25")])) == :status(500)
-  expect seconds_to_fetch(1) == 0
-}
-
-fn message(reason: Reason) -> Text {
-  "{FetchError { id: "A", reason }}".trim_prefix("can't fetch benchmark A: ")
-}
-
-test message {
-  :invalid_id                   => "an id is 1 to 32 letters, digits and hyphens"
-  :no_turn(:timed_out)          => "the register's rate allows no request before the deadline"
-  :no_turn(:shutdown)           => "it was canceled before its turn came"
-  :busy(25s)                    => "the register is busy, and asks for a pause of 25s"
-  :unknown                      => "the register has no such benchmark"
-  :status(500)                  => "the register answered with status 500"
-  :no_answer("timed out")       => "the register didn't answer: timed out"
-  :not_a_line                   => "the register's answer isn't a whole line of text"
-  :bad_record(:invalid(:epoch)) => "the register's record can't be read: its epoch field isn't valid"
-  :wrong_benchmark("B")         => "the register sent the record of B"
+  expect seconds_to_fetch() == 0
 }
