@@ -1,9 +1,55 @@
 # benchmarks
 
-A Stet package that fetches benchmark heights of record from a register, and carries each to the day of observation by its subsidence rate. It refuses benchmarks from mixed datum realizations, and stays within the register's request rate. A job's records can be kept in a control book, and carried from there with no network.
+Surveyors who level across sinking ground need their control heights as they stand on the day of observation, and not as they were published. This Stet package fetches each benchmark's record from a register, carries its height to that day by its subsidence rate, and returns it with its uncertainty. It can also keep a job's records in a control book, and carry them from there with no network.
 
-## Using it
-Add it with `stet add DIR survey/benchmarks`, where DIR is this folder. In your package.stet, put `may use Clock, grants.Site, tasks` below its entry, and `may connect to $REGISTER_URL` in your program's limits. The package can reach only the register that you lend it.
+## Try it
+Run this in the package's folder. It builds the demo (demo/main.stet), serves the sample register in demo/register for a minute, and asks for three benchmarks as they stand on 2027-01-07.
+
+<!-- example: demo -->
+```sh
+stet build demo/main.stet -o tmp/demo
+timeout 60 python3 -m http.server 8765 --bind 127.0.0.1 --directory demo/register &
+sleep 1
+REGISTER_URL=http://127.0.0.1:8765 tmp/demo 2027-01-07 HV1041 hv1042 Pl-7
+```
+
+Besides the messages of the build and the server, it prints:
+
+<!-- example: demo-output -->
+```text
+HV1041: 12.267850 m ± 3.712 mm in RVD2011
+HV1042: 9.736854 m ± 3.274 mm in RVD2011
+PL-7: -1.334632 m ± 5.001 mm in RVD2011
+```
+
+If you add `OLD-88` to the ids, it prints no height, and exits with 1:
+
+<!-- example: demo-refusal -->
+```text
+the benchmarks come from different datum realizations: RVD2011 has HV1041, HV1042, PL-7; RVD1988 has OLD-88
+```
+
+## What you can rely on
+These guarantees are proved:
+- **One answer never mixes datum realizations.** Such a request is refused, and the refusal names each benchmark under its realization.
+- **Each height is exact to the micrometre.** It's the published height plus the rate times the elapsed days, with a half rounded away from zero.
+- **No benchmark is fetched twice** in one request.
+- **Requests keep to the register's rate** of 60 a minute, however many tasks ask. That holds for those that share one `Pacer`, unless a request that got no answer arrives late.
+- **A record or a book reads back the same** after it's written, and a book that's cut short is refused.
+- **A book's record is never removed or changed** unless the report of that fill says so.
+
+The order and timing of waiting tasks, exactly when a fill stops, which ids are valid and the wording of messages are only tested. [What's proved](#whats-proved) has the full lists, and says where the proofs stop.
+
+## Using it in your program
+Make a project and add the package, where DIR is this folder:
+
+```sh
+stet new survey tool empty
+cd survey
+stet add DIR survey/benchmarks
+```
+
+In package.stet, replace `may run nothing` with `may connect to $REGISTER_URL`, and put `may use Clock, grants.Site, tasks` below the package's entry, with the same indent. The package can reach only the register that you lend it. Then save this as src/main.stet:
 
 <!-- example: heights -->
 ```stet
@@ -38,9 +84,21 @@ fn main() -> u8 {
 }
 ```
 
+While the sample register is being served, `REGISTER_URL=http://127.0.0.1:8765 stet run` prints:
+
+<!-- example: heights-output -->
+```text
+HV1041: 12267850 ± 3712 µm
+PL-7: -1334632 ± 5001 µm
+```
+
+**Make one Pacer for the whole program.** It keeps the count of requests, in memory. A second `Pacer.new`, another process or a restart shares no count with it. Provide it as `Pace`, but leave that port's operations to the package.
+
 **Catch a refusal, and print it through `system.unquoted_line`,** as the examples do. A large job's refusal is long, since it names every benchmark. With a plain `Log.line("{e}")`, or if you let `main` fail with it, it's cut off at 1,000 bytes.
 
 **Lend a client that has `reuse: :never`,** so that each fetch gets a new connection. The package can't choose that for you. Otherwise the client keeps its connections, and a fetch that's sent just as the register closes one fails as `:no_answer`. If the register closes each connection without saying so, that can be most requests. Even then, nothing is fetched twice.
+
+The examples' rule, `with_subpaths(ids.size)`, allows only as many fetches as there are ids, so call `grants.allow` again for another request.
 
 | Call | What it does |
 |-|-|
@@ -151,14 +209,6 @@ Fetching stops after `:busy` or `:no_turn`, or after three fetches in a row that
     HV1041 RVD2011 2011-06-15 12345678 2000 -13690 550 2027-01-07
     end 1
 
-## The demo
-demo/main.stet prints heights, and demo/register is a sample register that any file server can serve. Add `OLD-88` to see a refusal.
-
-    stet build demo/main.stet -o tmp/demo
-    timeout 60 python3 -m http.server 8765 --bind 127.0.0.1 --directory demo/register &
-    sleep 1
-    REGISTER_URL=http://127.0.0.1:8765 tmp/demo 2027-01-07 HV1041 hv1042 Pl-7
-
 ## The register
 `GET /benchmarks/ID` answers 404, or 200 with one line that ends in a line feed:
 
@@ -173,7 +223,7 @@ demo/main.stet prints heights, and demo/register is a sample register that any f
 
 A number has no plus sign or leading zeros, and a sigma isn't negative. A 200 whose body is over 65,536 bytes fails as `:no_answer`, without being read whole. An error's status and Retry-After count even if its page is larger than that or breaks off, both through `grants.allow` and through a provider of your own that forwards the request as it is.
 
-The register allows 60 requests in any minute, and answers 429 beyond that. The package waits for its turn, and serves tasks in the order that they asked, whatever their deadlines. It counts each request until a minute after its call ends, and for 70 seconds at least, since one that's given up on can take 10 to arrive. Separate processes don't share a count.
+The register allows 60 requests in any minute, and answers 429 beyond that. The package waits for its turn, and serves tasks in the order that they asked, whatever their deadlines. It counts each request until a minute after its call ends, and for 70 seconds at least, since one that's given up on can take 10 to arrive.
 
 ## What's proved
 Here, ids that differ only in small letters and capitals count as one id. A *fetch* is one try at one benchmark, and a *turn* is the Pacer's permission to send it.
@@ -224,6 +274,20 @@ Here, ids that differ only in small letters and capitals count as one id. A *fet
 - That `NotInBook` names each id once and in order, and which line and flaw a `BookError` gives.
 - The text of the messages, and that the demo and the examples print a refusal whole. That's tried with up to 50,000 ids.
 - The stand-in, including its rate, which is tested at its edges and against a plain count.
-- The demo, and the three examples above. The demo and the first example are run over real HTTP, against registers that drop their connections. So is the control book's example, against one that fails, and with a book of 50,000 records.
+- The demo, the three Stet examples above, and the output that's shown for them. The demo and the first of them are run over real HTTP, against registers that drop their connections. So is the control book's example, against one that fails, and with a book of 50,000 records.
 
-slow/rate.py checks the rate over real HTTP, by the real clock. It takes two and a half minutes, so `stet test --scripts` leaves it out.
+## Working on the package
+`stet prove` proves the claims, and `stet test --scripts` runs the tests. That leaves out slow/rate.py, which takes two and a half minutes to check the rate over real HTTP, by the real clock. NOTES.md has the rules that must always hold, and the smaller ones that aren't given here.
+
+| Files | What they hold |
+|-|-|
+| benchmarks.stet, benchmarks.fakes | The module that programs import, and the stand-in register |
+| record.stet, typed_id.stet, carry.stet, datum.stet | Records, ids, the arithmetic and the check for mixed realizations |
+| fetch_records.stet, fetch.stet and the other fetch_ files | A whole request, one fetch, its answer, its errors and the terms of their claims |
+| pace.stet, turns.stet, waiting_line.stet | The Pacer |
+| control_book.stet and the book_ files | A book, its heights and its text |
+| filling.stet, fill_fetches.stet | What a fill does to a book, and the fetches that it makes |
+| tests/ | Tests that use the package as a program would, with what they share in helpers.tests. A .tests file beside a module tests its insides |
+| test/ | Scripts that run built programs, mostly over real HTTP. They find this page's examples by the `example:` comment above each |
+
+The spec functions, the tests' models and the stand-in's count look like copies of the code. They're kept apart from it on purpose, so that one slip can't change both.
